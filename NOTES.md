@@ -1,0 +1,25 @@
+# Notes
+
+## Open questions
+SPEC.md is a short brief. These are the readings that the program follows.
+
+- **What does it mean to "open" a valve that leaks?** It's taken as opening its row on the screen,
+  which marks it as leaking. The plant file can record a leak too. A mark lasts until the program
+  ends, and isn't written to the file.
+- **When does no boundary exist?** When the equipment is joined to a source *or an outlet* with no
+  sound valve between them. An outlet counts because a header or a sewer can flow back.
+- **Is "lose flow" wider than "lose its supply"?** The brief says both, so both are listed: what is
+  cut off from every source, and what is still fed but is left with no way out.
+- **Where does a draft print?** To standard output, as the program ends, so that it can be sent to a
+  file or a printer.
+
+## Rules that must always hold
+1. Every recorded pipe path into the enclosed section crosses a valve on my list. That includes
+   bypasses, valves that are normally closed, and paths against the flow.
+2. A leaking valve, a one-way valve or the valve that I'm working on is never part of my boundary.
+3. If there's no boundary, I'm shown a real open path, and no draft is printed. If there is one, I'm
+   never told that there isn't.
+4. I'm told of every drain inside the boundary, and never sent to one that's outside it.
+5. I'm told of everything that would lose its supply when those valves close.
+6. The draft says what the screen says, with every leak that I've marked taken into account.
+7. No line of the plant file is ever skipped. If one can't be understood, the file is refused.
