@@ -1,0 +1,49 @@
+// What's recorded about a plant: its items, and the pipes between them.
+
+// An item's position in `Plant.items`.
+pub type Id = Size
+
+// `word` names the kind in a plant file and on the screen. A *live* item stands for pipework beyond
+// the record, so it has to be taken as under pressure.
+pub table Kind | word: Str   | is_live: Bool {
+  equipment    | "equipment" | false
+  consumer     | "consumer"  | false
+  source       | "source"    | true
+  outlet       | "outlet"    | true
+  valve        | "valve"     | false
+  one_way      | "one-way"   | false
+  drain        | "drain"     | false
+  junction     | "junction"  | false
+}
+
+pub data Item {
+  tag: Text,
+  kind: Kind,
+  description: Text = "",
+  // Whether it's a valve that's kept closed in normal running, as a bypass is.
+  is_closed: Bool = false,
+  is_leaking: Bool = false,
+}
+
+// In normal running, the flow goes from `from` to `to`, or either way if `is_two_way`.
+pub data Pipe { from: Id, to: Id, is_two_way: Bool = false }
+
+pub type Plant {
+  pub readonly items: List<Item>,
+  pub readonly pipes: List<Pipe>,
+  // For each item, the item at the far end of each of its pipes, whichever way they flow.
+  pub readonly neighbors: List<List<Id>>,
+}
+
+pub fn Plant.new(take items: List<Item>) -> Plant {
+  neighbors = List.filled(items.size, List<Id>())
+  Plant { items, pipes: [], neighbors }
+}
+
+pub fn Plant.connect(edit self, pipe: Pipe) {
+  require pipe.from < @items.size, pipe.to < @items.size
+
+  @pipes.push(pipe)
+  @neighbors[pipe.from].push(pipe.to)
+  @neighbors[pipe.to].push(pipe.from)
+}

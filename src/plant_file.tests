@@ -1,0 +1,76 @@
+// Returns each problem as "line: message".
+fn problems_in(text: Str) -> List<Text> {
+  _ = parse(text) catch refused {
+    return refused.problems.map(problem => "{problem.line}: {problem.message}")
+  }
+
+  []
+}
+
+const small_plant = """
+  # Pipes may come before the items that they name.
+  pipe TK-1 -> v-1 <-> P-1
+
+  source TK-1 "Feed tank"
+  valve V-1 closed leaking "2" suction, #1"
+  equipment P-1
+  """
+
+test "items and pipes are read" {
+  plant = parse(small_plant)
+  expect plant.items == [
+    Item { tag: "TK-1", kind: :source, description: "Feed tank" },
+    Item {
+      tag: "V-1",
+      kind: :valve,
+      description: `2" suction, #1`,
+      is_closed: true,
+      is_leaking: true,
+    },
+    Item { tag: "P-1", kind: :equipment },
+  ]
+  expect plant.pipes == [Pipe { from: 0, to: 1 }, Pipe { from: 1, to: 2, is_two_way: true }]
+  expect plant.neighbors == [[1], [0, 2], [1]]
+}
+
+test "a file from another editor reads the same" {
+  other = parse("\u{feff}" + small_plant.replace("\n", " \r\n").replace(" ", "\t"))
+  expect other.items == parse(small_plant).items and other.pipes == parse(small_plant).pipes
+}
+
+test "a leak that's recorded wrongly is never taken for a description" {
+  expect problems_in("valve V-1 leaks")
+    == ["1: expected closed, leaking or a description in quotes, and not leaks"]
+  expect problems_in(`valve V-1 "Suction" leaking`)
+    == ["1: a line that has a description has to end with its quote"]
+  expect problems_in("drain D-1 leaking") == ["1: only a valve can be recorded as leaking"]
+}
+
+test "every bad declaration is reported, with its line" {
+  expect problems_in("valve V-1\nvalve\n\nequipment v-1\nvalve \"Suction\"\npump P-1") == [
+    "2: expected a tag after valve",
+    "4: v-1 is already declared on line 1",
+    "5: expected a tag after valve",
+    "6: a line begins with equipment, consumer, source, outlet, valve, one-way, drain, junction or pipe, and not pump",
+  ]
+}
+
+test "every bad pipe is reported, with its line" {
+  expect problems_in(
+    "source A\noutlet B\npipe A -> C\npipe A->B\npipe A <- B\npipe A -> a\npipe A -> B ->"
+  )
+    == [
+      "3: C isn't declared",
+      "4: expected tags with -> or <-> between them, as in pipe P-1 -> V-2",
+      "5: expected -> or <->, and not <-",
+      "6: a pipe can't join A to itself",
+      "7: expected tags with -> or <-> between them, as in pipe P-1 -> V-2",
+    ]
+}
+
+test "a control character can't hide a pipe or reach the terminal" {
+  expect problems_in("# bypass\rpipe A -> B") == ["1: this line has a control character"]
+  expect problems_in("source A \"\x1b[2J\"") == ["1: this line has a control character"]
+}
+
+test "any text is either read or refused" (text: Text) { _ = problems_in(text) }
