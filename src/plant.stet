@@ -1,4 +1,5 @@
 // What's recorded about a plant: its items, and the pipes between them.
+import graph { Graph }
 
 // An item's position in `Plant.items`.
 pub type Id = Size
@@ -46,4 +47,17 @@ pub fn Plant.connect(edit self, pipe: Pipe) {
   @pipes.push(pipe)
   @neighbors[pipe.from].push(pipe.to)
   @neighbors[pipe.to].push(pipe.from)
+}
+
+pub fn Plant.ids(self) -> List<Id> { List.filled_by(@items.size, id => id) }
+
+// Has an edge for each way that a pipe flows, whatever valves are closed.
+pub fn Plant.flow_graph(self) -> Graph {
+  var downstream = List.filled(@items.size, List<Int>())
+  for pipe in @pipes {
+    downstream[pipe.from].push(pipe.to)
+    if pipe.is_two_way { downstream[pipe.to].push(pipe.from) }
+  }
+
+  Graph.of_lists(downstream)
 }

@@ -3,6 +3,7 @@
 // A pipe or a leak that's left out could make a boundary look sound when it isn't. So nothing is
 // skipped or guessed, and a file with any problem is refused.
 import unicode
+import ./gaps
 import ./plant { Id, Item, Kind, Pipe, Plant }
 
 pub data Problem { line: Int, message: Text }
@@ -43,6 +44,16 @@ pub fn parse(text: Str) -> Plant {
     } catch bad {
       problems.push(Problem { line, message: bad.message })
     }
+  }
+
+  refuse_if_any(problems)
+
+  if plant.items.is_empty() {
+    problems.push(Problem { line: 1, message: "no item is declared" })
+  }
+
+  for gap in gaps.find(plant) {
+    problems.push(Problem { line: register.lines[gap.item], message: gap.message })
   }
 
   refuse_if_any(problems)

@@ -74,3 +74,48 @@ test "a control character can't hide a pipe or reach the terminal" {
 }
 
 test "any text is either read or refused" (text: Text) { _ = problems_in(text) }
+
+test "a file with no items is refused" {
+  expect problems_in("# To do\n") == ["1: no item is declared"]
+}
+
+test "a valve needs a pipe on each side, and no more" {
+  need = "1: V needs one pipe in and one pipe out, to different items, but"
+  items = "valve V\nsource A\nsource B\n"
+  expect problems_in(items + "pipe A -> V -> B") == []
+  expect problems_in(items + "pipe A <-> V <-> B") == []
+  expect problems_in(items + "pipe A -> B") == ["{need} it has none"]
+  expect problems_in(items + "pipe A -> B -> V") == ["{need} it's joined to B"]
+  expect problems_in(items + "pipe A -> B -> V -> B") == ["{need} it's joined to B, B"]
+  expect problems_in(items + "pipe A -> V\npipe B -> V") == ["{need} it's joined to A, B"]
+  expect problems_in(items + "pipe A -> V -> B\npipe V -> B") == ["{need} it's joined to A, B, B"]
+}
+
+test "a one-way valve needs arrows that say which way" {
+  items = "one-way N\nsource A\noutlet B\n"
+  expect problems_in(items + "pipe A -> N -> B") == []
+  expect problems_in(items + "pipe A <-> N -> B") == [
+    "1: N needs one -> pipe in and one -> pipe out, to different items, but it's joined to A, B",
+  ]
+}
+
+test "loose ends are refused" {
+  expect problems_in(
+    "source A\njunction J\ndrain D\noutlet B\nequipment P\npipe A -> J\npipe A -> D -> B"
+  )
+    == [
+      "2: J needs pipes to two items or more, but it's joined to A",
+      "3: D needs exactly one pipe, but it's joined to A, B",
+      "5: P needs a pipe, but it has none",
+    ]
+}
+
+test "an arrow that's the wrong way round is found" {
+  expect problems_in("outlet B\nsource A\nequipment P\npipe P -> A\npipe P -> B")
+    == ["3: no arrows lead from a source to P or 1 other item"]
+}
+
+test "a part that's joined to no source is refused, since its draft would list no valves" {
+  expect problems_in("source A\noutlet B\nequipment P\nequipment Q\npipe A -> B\npipe P <-> Q")
+    == ["3: no arrows lead from a source to P or 1 other item"]
+}
