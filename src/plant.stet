@@ -35,6 +35,29 @@ pub type Plant {
   // For each item, the item at the far end of each of its pipes, whichever way they flow.
   pub readonly neighbors: List<List<Id>>,
 }
+  // The lists of neighbors have every pipe, from both of its ends, and nothing else.
+  claim @neighbors.size == @items.size
+  claim every pipe in @pipes {
+    pipe.from < @items.size
+      and pipe.to < @items.size
+      and @neighbors[pipe.from].has(pipe.to)
+      and @neighbors[pipe.to].has(pipe.from)
+  }
+  claim every id in 0..@items.size {
+    every end in @neighbors[id] { end < @items.size and joins(@pipes, id, end) }
+  }
+
+// Whether a pipe runs between the two items, in either direction.
+pub spec fn joins(pipes: [Pipe], a: Int, b: Int) -> Bool {
+  any pipe in pipes {
+    (pipe.from == a and pipe.to == b) or (pipe.from == b and pipe.to == a)
+  }
+}
+
+// Whether the items follow one another along pipes, with or against the flow.
+pub spec fn is_path(pipes: [Pipe], path: [Id]) -> Bool {
+  path.size > 0 and every at in 1..path.size { joins(pipes, path[at - 1], path[at]) }
+}
 
 pub fn Plant.new(take items: List<Item>) -> Plant {
   neighbors = List.filled(items.size, List<Id>())
@@ -43,6 +66,8 @@ pub fn Plant.new(take items: List<Item>) -> Plant {
 
 pub fn Plant.connect(edit self, pipe: Pipe) {
   require pipe.from < @items.size, pipe.to < @items.size
+
+  claim @pipes == old @pipes + [pipe] and @items == old @items
 
   @pipes.push(pipe)
   @neighbors[pipe.from].push(pipe.to)
