@@ -4,17 +4,20 @@ import graph { Graph }
 // An item's position in `Plant.items`.
 pub type Id = Size
 
-// `word` names the kind in a plant file and on the screen. A *live* item stands for pipework beyond
-// the record, so it has to be taken as under pressure.
-pub table Kind | word: Str   | is_live: Bool {
-  equipment    | "equipment" | false
-  consumer     | "consumer"  | false
-  source       | "source"    | true
-  outlet       | "outlet"    | true
-  valve        | "valve"     | false
-  one_way      | "one-way"   | false
-  drain        | "drain"     | false
-  junction     | "junction"  | false
+// - `word` names the kind in a plant file and on the screen.
+// - A live item stands for something beyond the record, so it has to be taken as under pressure.
+// - An item that takes flow gives whatever feeds it a way out. A source takes what's sent back to
+//   it.
+// - A fitting is just a part of the pipework, so nobody needs telling that it has lost its flow.
+pub table Kind | word: Str   | is_live: Bool | takes_flow: Bool | is_fitting: Bool {
+  equipment    | "equipment" | false         | false            | false
+  consumer     | "consumer"  | false         | true             | false
+  source       | "source"    | true          | true             | false
+  outlet       | "outlet"    | true          | true             | false
+  valve        | "valve"     | false         | false            | true
+  one_way      | "one-way"   | false         | false            | true
+  drain        | "drain"     | false         | false            | true
+  junction     | "junction"  | false         | false            | true
 }
 
 pub data Item {

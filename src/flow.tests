@@ -1,0 +1,112 @@
+import random
+import ./isolation { Job }
+import ./plant_file
+import ./samples { feed_unit, id_of, random_plant, tags_of }
+
+// Returns the tags of what loses its supply, and of what's dead-headed.
+fn lost_for(plant: Plant, target: Str) -> (Text, Text) {
+  :enclosed(section) = isolation.isolate(plant, Job { target: id_of(plant, target) })
+    else panic("{target} has no boundary")
+  lost = losses(plant, section)
+  (tags_of(plant, lost.unsupplied), tags_of(plant, lost.dead_headed))
+}
+
+test "the other pump keeps the reactor fed" {
+  expect lost_for(feed_unit(), "P-101A") == ("AN-104", "")
+}
+
+test "a bypass that's normally closed doesn't keep anything fed" {
+  expect lost_for(feed_unit(), "E-120") == ("R-130 PH-1", "ST-101B P-101B")
+}
+
+test "a ring main feeds from its other side, but a pipe with an arrow doesn't flow backward" {
+  ring = """
+    source S
+    junction J
+    valve V1
+    equipment P
+    valve V2
+    equipment X
+    junction K
+    consumer C
+    pipe S -> J -> V1 -> P -> V2 -> X <-> K -> C
+    pipe J -> K
+    """
+  expect lost_for(plant_file.parse(ring), "P") == ("", "")
+  expect lost_for(plant_file.parse(ring.replace("<->", "->")), "P") == ("X", "")
+}
+
+test "a pump in a closed loop is dead-headed" {
+  plant = plant_file.parse("""
+    source TOP-UP
+    equipment P
+    valve IN
+    equipment E
+    valve OUT
+    pipe TOP-UP -> P -> IN -> E -> OUT -> P
+    """)
+  expect lost_for(plant, "E") == ("", "P")
+}
+
+test "a gauge isn't a way out" {
+  plant = plant_file.parse("""
+    source S
+    equipment P
+    equipment GAUGE
+    valve V
+    consumer BOILER
+    pipe S -> P -> V -> BOILER
+    pipe P -> GAUGE
+    """)
+  expect lost_for(plant, "BOILER") == ("", "P")
+}
+
+// The model: everywhere that flow can get to from one item, by the list of pipes alone.
+fn model_flow(plant: Plant, start: Id, shut: [Id]) -> Set<Id> {
+  var wet = Set.of([start])
+  for _ in plant.items {
+    for pipe in plant.pipes {
+      if wet.has(pipe.from) and not shut.has(pipe.to) { wet.add(pipe.to) }
+      if pipe.is_two_way and wet.has(pipe.to) and not shut.has(pipe.from) { wet.add(pipe.from) }
+    }
+  }
+
+  wet
+}
+
+fn model_is_fed(plant: Plant, id: Id, shut: [Id]) -> Bool {
+  plant.ids()
+    .any(from => plant.items[from].kind is :source and model_flow(plant, from, shut).has(id))
+}
+
+fn model_has_way_out(plant: Plant, id: Id, shut: [Id]) -> Bool {
+  model_flow(plant, id, shut).any(end => plant.items[end].kind is :source | :outlet | :consumer)
+}
+
+test "the losses match a plain model, and nothing stops flowing unreported" (seed: u64) {
+  var rng = random.new(seed)
+  plant = random_plant(edit rng)
+  now = plant.ids().filter(id => plant.items[id].is_closed)
+  for target in plant.ids() {
+    :enclosed(section) = isolation.isolate(plant, Job { target }) else continue
+    after = now + section.boundary
+    lost = losses(plant, section)
+    for id, item in plant.items {
+      is_unsupplied = lost.unsupplied.has(id)
+      is_dead_headed = lost.dead_headed.has(id)
+      if section.inside.has(id) or item.kind is :valve | :one_way | :drain | :junction {
+        expect not is_unsupplied and not is_dead_headed
+        continue
+      }
+
+      is_fed_after = model_is_fed(plant, id, after)
+      is_blocked = not model_has_way_out(plant, id, after)
+      feeds_boundary = model_flow(plant, id, now).any(end => section.boundary.has(end))
+      expect is_unsupplied == (model_is_fed(plant, id, now) and not is_fed_after)
+      expect is_dead_headed == (is_fed_after and feeds_boundary and is_blocked)
+
+      flows_now = model_is_fed(plant, id, now) and model_has_way_out(plant, id, now)
+      if flows_now and (is_blocked or not is_fed_after) { expect is_unsupplied or is_dead_headed }
+    }
+  }
+}
