@@ -40,5 +40,7 @@ pub fn losses(plant: Plant, section: Section) -> Losses {
 // Flags each item that the edges lead to from the starts, without touching a closed valve.
 fn reach(edges: Graph, starts: [Id], is_closed: [Bool]) -> List<Bool> {
   open_starts = starts.filter(id => not is_closed[id]).map(id => Int(id))
+
+  // allow(slow-guard): checking the starts costs less than the search does
   edges.reached_along(open_starts, (_, to) => not is_closed[to])
 }

@@ -5,6 +5,10 @@ import ./spread { Spread }
 // `marked_leaks` are the valves that the operator knows to leak, besides those in the plant file.
 pub data Job { target: Id, marked_leaks: Set<Id> = Set() }
 
+pub fn Job.is_leaking(self, plant: Plant, id: Id) -> Bool {
+  plant.items[id].is_leaking or @marked_leaks.has(id)
+}
+
 // Both lists have the items that are nearest to the target first.
 pub type Section { pub readonly inside: List<Id>, pub readonly boundary: List<Id> }
 
@@ -14,8 +18,7 @@ pub type Outcome = enclosed(Section) | open(path: List<Id>)
 // A valve that's normally closed is no different from an open one here. Somebody may have opened
 // it, so it has to be on the list.
 fn can_seal(plant: Plant, job: Job, id: Id) -> Bool {
-  item = plant.items[id]
-  item.kind is :valve and not item.is_leaking and not job.marked_leaks.has(id) and id != job.target
+  plant.items[id].kind is :valve and not job.is_leaking(plant, id) and id != job.target
 }
 
 pub fn isolate(plant: Plant, job: Job) -> Outcome {

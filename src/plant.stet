@@ -29,6 +29,10 @@ pub data Item {
   is_leaking: Bool = false,
 }
 
+pub fn Item.title(self) -> Text {
+  if @description.is_empty() { @tag } else { "{@tag} ({@description})" }
+}
+
 // In normal running, the flow goes from `from` to `to`, or either way if `is_two_way`.
 pub data Pipe { from: Id, to: Id, is_two_way: Bool = false }
 

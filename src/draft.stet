@@ -1,0 +1,45 @@
+// The page that an operator takes away to check against the drawings.
+import time
+import unicode
+import ./plant { Plant }
+import ./report { Report, Role, no_drain_warning }
+
+const printed_roles: List<Role> = [:boundary, :leak, :drain, :inside, :unsupplied, :dead_headed]
+
+// There's no draft for a job that has no boundary.
+pub fn text(plant: Plant, report: Report, file_name: Str, now: Moment) -> Text? {
+  claim (result is none) == (report.outcome is :open(_))
+
+  if report.outcome is :open(_) { return none }
+
+  clock = time.time_of_day(now)
+  header = """
+    DRAFT ISOLATION LIST - FOR REVIEW
+
+    To isolate:  {plant.items[report.job.target].title()}
+    Plant file:  {file_name}
+    Printed:     {time.date(now)} {clock.hour.zero_pad(2)}:{clock.minute.zero_pad(2)} UTC
+
+    This list knows only the pipes in the plant file. Check it against the plant
+    drawings before any valve is moved. It isn't a permit to work.
+
+    """
+  footer = "Checked against drawing: ______________  By: ______________  Date: __________\n"
+  groups = printed_roles.map(role => group(plant, report, role))
+  "{header}\n{groups.join("\n")}\n{footer}"
+}
+
+fn group(plant: Plant, report: Report, role: Role) -> Text {
+  // A reviewer ticks off the valves and the drains.
+  margin = if role is :boundary | :drain { "  [ ]" } else { "     " }
+  cells: List<List<Text>> = report.rows.filter(row => row.role == role).map(row => {
+    item = plant.items[row.item]
+    [margin, item.tag, item.description, report.note(plant, row)]
+  })
+
+  if not cells.is_empty() {
+    return "{role.heading} ({cells.size})\n{unicode.format_table(cells, [])}"
+  }
+
+  "{role.heading}\n  {if role is :drain { no_drain_warning } else { "None." }}\n"
+}

@@ -1,0 +1,69 @@
+import ./isolation { Job }
+import ./samples { feed_unit, id_of }
+
+fn draft_for(target: Str, leaks: [Str] = []) -> Text? {
+  plant = feed_unit()
+  marked_leaks = Set.of(leaks.map(tag => id_of(plant, tag)))
+  report = Report(plant, Job { target: id_of(plant, target), marked_leaks })
+  text(plant, report, "feed-unit.plant", Moment.from_ms(1_799_488_923_456))
+}
+
+test "a draft has everything for a job with a marked leak" {
+  expect draft_for("P-101A", ["V-101"]) == """
+    DRAFT ISOLATION LIST - FOR REVIEW
+
+    To isolate:  P-101A (Feed pump A)
+    Plant file:  feed-unit.plant
+    Printed:     2027-01-09 10:02 UTC
+
+    This list knows only the pipes in the plant file. Check it against the plant
+    drawings before any valve is moved. It isn't a permit to work.
+
+    Valves to close (5)
+      [ ]  V-103  Pump A warm-up bypass  normally closed; between J-4 and J-2
+      [ ]  V-104  Sample take-off        between J-2 and AN-104
+      [ ]  V-100  Tank outlet            between TK-100 and J-1
+      [ ]  V-111  Pump B suction         between J-1 and ST-101B
+      [ ]  V-102  Pump A discharge       between J-3 and J-4
+
+    Leaking valves inside the boundary (1)
+           V-101  Pump A suction  marked as leaking
+
+    Drains inside the boundary (2)
+      [ ]  D-101  Pump A casing drain     on P-101A
+      [ ]  D-102  Pump A discharge drain  on J-3
+
+    Also inside the boundary (2)
+           ST-101A   Pump A strainer
+           NRV-101A  Pump A check valve  one-way, so it can trap pressure
+
+    Would lose its supply (6)
+           AN-104   Sample analyzer
+           ST-101B  Pump B strainer
+           P-101B   Feed pump B
+           E-120    Feed cooler
+           R-130    Reactor
+           PH-1     Product header
+
+    Would still be fed, but with no way out
+      None.
+
+    Checked against drawing: ______________  By: ______________  Date: __________
+
+    """
+}
+
+test "a draft names a recorded leak, and what's dead-headed" {
+  expect draft_for("P-101B") is some(page)
+    and page.contains("V-112  Pump B discharge  recorded as leaking")
+  expect draft_for("E-120") is some(page) and page.contains("no way out (2)\n       ST-101B")
+}
+
+test "a draft warns of a section that can't be drained" {
+  expect draft_for("AN-104") is some(page) and page.contains(no_drain_warning)
+}
+
+test "there's no draft without a boundary" {
+  expect draft_for("R-130") is none
+  expect draft_for("P-101A", ["V-101", "V-100"]) is none
+}
