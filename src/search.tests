@@ -1,0 +1,30 @@
+import ./plant { Item }
+import ./samples { feed_unit, tags_of }
+
+fn found(plant: Plant, query: Str) -> Text { tags_of(plant, Index(plant).find(query)) }
+
+test "a tag is found whatever its case and separators" {
+  expect found(feed_unit(), each("P-101A", "p101a", " p 101 a ")) == "P-101A"
+}
+
+test "the start of a tag comes before its middle" {
+  expect found(feed_unit(), "v101") == "V-101 NRV-101A NRV-101B"
+}
+
+test "a description is found by its words, in any order" {
+  expect found(feed_unit(), "BYPASS pump") == "V-103"
+  expect found(feed_unit(), "boiler") == ""
+}
+
+test "a tag that's typed exactly is first, even among near twins" {
+  tags = ["P-1010", "P-1-01", "P-101"]
+  plant = Plant.new(tags.map(tag => Item { tag, kind: :equipment }))
+  expect found(plant, "p-101") == "P-101 P-1-01 P-1010"
+}
+
+test "a blank query lists everything, with the equipment first" {
+  plant = feed_unit()
+  expect Index(plant).find("").sorted() == plant.ids()
+  expect found(plant, "")
+    .starts_with("ST-101A P-101A AN-104 ST-101B P-101B E-120 R-130 TK-100 PH-1 V-100")
+}
