@@ -3,7 +3,7 @@ import random
 import ./plant { Id, Item, Kind, Pipe, Plant }
 import ./plant_file
 
-const feed_unit_file: Str = embed "../plants/feed-unit.plant"
+pub const feed_unit_file: Str = embed "../plants/feed-unit.plant"
 
 pub fn feed_unit() -> Plant { plant_file.parse(feed_unit_file) }
 
