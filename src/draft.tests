@@ -35,7 +35,7 @@ test "a draft has everything for a job with a marked leak" {
 
     Also inside the boundary (2)
            ST-101A   Pump A strainer
-           NRV-101A  Pump A check valve  one-way, so it can trap pressure
+           NRV-101A  Pump A check valve  one-way; can trap pressure
 
     Would lose its supply (6)
            AN-104   Sample analyzer

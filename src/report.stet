@@ -99,7 +99,7 @@ pub fn Report.note(self, plant: Plant, row: Row) -> Text {
   match (row.role, item.kind) {
     (:boundary, _) => facts.push("between {ends.join(" and ")}")
     (:drain, _) => facts.push("on {ends.join(" and ")}")
-    (:inside, :one_way) => facts.push("one-way, so it can trap pressure")
+    (:inside, :one_way) => facts.push("one-way; can trap pressure")
     (:inside, :valve) => facts.push("can trap pressure if closed")
     (:open_path, :one_way) => facts.push("one-way, so it doesn't count")
     (:open_path, :source) => facts.push("a source, so it's always live")

@@ -2,9 +2,21 @@
 import extra/term_ui as ui
 import extra/tui { Style }
 import ./app { App }
+import ./report { Report, Role, no_drain_warning }
 
 const bold = Style { bold: true }
 const dim = Style { dim: true }
+const good = Style { color: :green, bold: true }
+const caution = Style { color: :yellow, bold: true }
+const danger = Style { color: :red, bold: true }
+
+table style_of(role: Role) -> Style {
+  :boundary                   => good
+  :leak or :open_path         => danger
+  :drain                      => Style { color: :cyan, bold: true }
+  :inside                     => Style {}
+  :unsupplied or :dead_headed => caution
+}
 
 const match_columns = [
   ui.TableColumn { title: "Tag", width: :fit },
@@ -12,9 +24,20 @@ const match_columns = [
   ui.TableColumn { title: "Description" },
 ]
 
+const row_columns = [
+  ui.TableColumn { title: "", width: :fit },
+  ui.TableColumn { title: "Tag", width: :fit },
+  ui.TableColumn { title: "Description", width: :at_most(30) },
+  ui.TableColumn { title: "Note" },
+]
+
 pub fn show(edit app: App) {
-  search_screen(edit app)
-  if ui.is_pressed(:char('q'), mods: :ctrl, help: "quit") { ui.quit() }
+  opened = copy app.report
+  if opened is some(report) { report_screen(edit app, report) } else { search_screen(edit app) }
+
+  // In the search, a plain q is part of a tag.
+  help = if app.report is none { "quit" } else { "" }
+  if ui.is_pressed(:char('q'), mods: :ctrl, help: help) { ui.quit() }
   ui.key_help()
 }
 
@@ -23,7 +46,8 @@ fn search_screen(edit app: App) {
     var query = copy app.query
     ui.row(() => {
       ui.label("Find: ", style: bold)
-      _ = ui.text_input("query", edit query, placeholder: "a tag, or words from a description")
+      hint = "a tag, or words from a description; Enter opens it"
+      if ui.text_input("query", edit query, placeholder: hint) { app.open_match() }
     })
 
     if not query.is_empty() and ui.is_pressed(:escape, help: "clear") { query.clear() }
@@ -52,6 +76,65 @@ fn match_list(edit app: App) {
         0 => ui.label("{item.tag} ", style: bold)
         1 => ui.label(item.kind.word)
         else => ui.label(item.description)
+      }
+    },
+  )
+}
+
+fn report_screen(edit app: App, report: Report) {
+  title = app.plant.items[report.job.target].title()
+  ui.component("{report.job.target}", () => ui.panel(title, padding: (1, 0), () => {
+    verdict(report)
+    ui.separator()
+    row_list(edit app, report)
+  }))
+
+  if ui.is_pressed(:enter, help: "open") { app.open_selection() }
+  if ui.is_pressed(:escape, help: "back") { app.go_back() }
+  if ui.is_pressed(:char('/'), help: "find") { app.new_search() }
+  if ui.is_pressed(:char('q'), help: "quit") { ui.quit() }
+}
+
+// This stays in view, so that rows which have scrolled off the screen are still counted.
+fn verdict(report: Report) {
+  if report.outcome is :open(_) {
+    return ui.text("NO BOUNDARY. No sound valve closes the path below.", style: danger)
+  }
+
+  drains = report.count(:drain)
+  losses = report.count(:unsupplied) + report.count(:dead_headed)
+  ui.styled_text([
+    tui.Run {
+      text: "Enclosed by {report.count(:boundary).with_noun("valve", "valves")}",
+      style: good,
+    },
+    tui.Run { text: ", with {drains.with_noun("drain", "drains")} inside. " },
+    if losses == 0 {
+      tui.Run { text: "Nothing outside loses flow." }
+    } else {
+      tui.Run {
+        text: "{losses.with_noun("item outside loses", "items outside lose")} flow.",
+        style: caution,
+      }
+    },
+  ])
+  if drains == 0 { ui.text(no_drain_warning, style: caution) }
+}
+
+fn row_list(edit app: App, report: Report) {
+  app.selected_row = ui.table_list(
+    "rows",
+    row_columns,
+    report.rows.size,
+    app.selected_row,
+    (at, column) => {
+      row = report.rows[at]
+      item = app.plant.items[row.item]
+      match column {
+        0 => ui.label("{row.role.label} ", style: style_of(row.role))
+        1 => ui.label("{item.tag} ", style: bold)
+        2 => ui.label("{item.description} ")
+        else => ui.text(report.note(app.plant, row))
       }
     },
   )

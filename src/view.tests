@@ -2,6 +2,7 @@
 import ./samples { feed_unit }
 
 const down = "\x1b[B"
+const end = "\x1b[F"
 const escape = "\x1b"
 
 type Desk { app: App, session: ui.Session }
@@ -19,6 +20,14 @@ fn Desk.press(edit self, keys: Str) -> tui.Frame {
 // The words of the highlighted row.
 fn selection(frame: tui.Frame) -> Text { ui.highlighted_text(frame).words().list().join(" ") }
 
+// The words of each row of text inside the panel.
+fn rows_of(frame: tui.Frame) -> List<Text> {
+  inner = frame.text().lines().filter(line => line.starts_with("│") and not line.contains("──"))
+  inner
+    .map(line => line.replace("│", "").words().list().join(" "))
+    .filter(row => not row.is_empty())
+}
+
 test "typing narrows the list, and the arrows choose from it" {
   var desk = Desk()
   expect selection(desk.press("p101")) == "P-101A equipment Feed pump A"
@@ -30,4 +39,56 @@ test "a search that finds nothing says so, and Esc clears it" {
   var desk = Desk()
   expect desk.press("qq").text().contains("Nothing matches.") and not desk.session.has_quit()
   expect desk.press(escape).text().contains("Reactor")
+}
+
+test "opening a pump shows its valves, its drains and what else is lost" {
+  var desk = Desk()
+  expect rows_of(desk.press("p101a\r")) == [
+    "Enclosed by 4 valves, with 2 drains inside. 1 item outside loses flow.",
+    "Tag Description Note",
+    "CLOSE V-101 Pump A suction between J-1 and ST-101A",
+    "CLOSE V-103 Pump A warm-up bypass normally closed; between J-4",
+    "and J-2",
+    "CLOSE V-104 Sample take-off between J-2 and AN-104",
+    "CLOSE V-102 Pump A discharge between J-3 and J-4",
+    "DRAIN D-101 Pump A casing drain on P-101A",
+    "DRAIN D-102 Pump A discharge drain on J-3",
+    "INSIDE ST-101A Pump A strainer",
+    "INSIDE NRV-101A Pump A check valve one-way; can trap pressure",
+    "NO SUPPLY AN-104 Sample analyzer",
+  ]
+}
+
+test "with no boundary, the open path is shown" {
+  var desk = Desk()
+  expect rows_of(desk.press("r130\r")) == [
+    "NO BOUNDARY. No sound valve closes the path below.",
+    "Tag Description Note",
+    "OPEN PATH PH-1 Product header an outlet, so it can flow back",
+    "OPEN PATH NRV-130 Product check valve one-way, so it doesn't count",
+    "OPEN PATH R-130 Reactor",
+  ]
+}
+
+test "an item in the list can be opened in turn, and Esc retraces the steps" {
+  var desk = Desk()
+  screen = desk.press("p101a\r{end}\r").text()
+  expect screen.contains("AN-104 (Sample analyzer)") and screen.contains(no_drain_warning)
+  expect selection(desk.press(escape)) == "NO SUPPLY AN-104 Sample analyzer"
+  expect desk.press(escape).text().contains("Find: p101a")
+}
+
+test "a slash starts a new search" {
+  var desk = Desk()
+  expect desk.press("p101a\r/e120\r").text().contains("E-120 (Feed cooler)")
+}
+
+test "Enter does nothing when nothing matches" {
+  var desk = Desk()
+  expect desk.press("zz\r").text().contains("Nothing matches.")
+}
+
+test "each screen can be drawn at any size" (columns: u8, rows: u8) {
+  var desk = Desk((Int(columns), Int(rows)))
+  for keys in ["", "p101a\r", "/r130\r"] { _ = desk.press(keys) }
 }
