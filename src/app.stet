@@ -17,7 +17,13 @@ pub type App {
   pub selected_row: Size = 0,
   // The items that were open on the way to this one, the latest last.
   trail: List<Id> = [],
+  // A valve leaks whichever item is open, so these last until the operator unmarks them.
+  marked_leaks: Set<Id> = Set(),
+  // What the latest key did, where the rows don't make that plain.
+  pub readonly notice: Text = "",
 }
+  // What's on show always takes every marked leak into account.
+  claim if @report is some(shown) { identical(shown.job.marked_leaks, @marked_leaks) }
 
 pub fn App.new(take plant: Plant) -> App {
   index = Index(plant)
@@ -39,13 +45,51 @@ pub fn App.selection(self) -> Row? {
   if @report is some(report) { report.rows.get(@selected_row) } else { none }
 }
 
-pub fn App.open_selection(edit self) {
-  row = @selection() else return
-  target = @report?.job.target else return
-  if row.item == target { return }
+// What opening the selected row would do. Nothing here unmarks a leak, so pressing a key twice can
+// never shrink the boundary.
+pub type Opening = mark_leak(Id) | show(Id)
 
-  @trail.push(target)
-  @show(row.item)
+pub fn App.opening(self) -> Opening? {
+  id = (try @selection()).item
+  job = try @report?.job
+  if id == job.target { return none }
+  if @plant.items[id].kind is not :valve { return :show(id) }
+  if job.is_leaking(@plant, id) { none } else { :mark_leak(id) }
+}
+
+pub fn App.open_selection(edit self) {
+  target = @report?.job.target else return
+  match @opening() {
+    some(:mark_leak(valve)) => {
+      @set_mark(target, valve, true)
+      @notice = "{@plant.items[valve].tag} is marked as leaking, so it no longer counts."
+    }
+    some(:show(id)) => {
+      @trail.push(target)
+      @show(id)
+    }
+    none => {}
+  }
+}
+
+// A leak that's in the plant file isn't a mark, and can't be taken back here.
+pub fn App.selected_mark(self) -> Id? {
+  id = (try @selection()).item
+  if @marked_leaks.has(id) { id } else { none }
+}
+
+pub fn App.unmark_selection(edit self) {
+  target = @report?.job.target else return
+  valve = @selected_mark() else return
+  @set_mark(target, valve, false)
+  @notice = "{@plant.items[valve].tag} is no longer marked as leaking."
+}
+
+fn App.set_mark(edit self, target: Id, valve: Id, is_marked: Bool) {
+  @report = none
+  if is_marked { @marked_leaks.add(valve) } else { _ = @marked_leaks.swap_remove(valve) }
+  @show(target)
+  @select(valve)
 }
 
 // Returns to the item that was open before this one, or else to the search.
@@ -67,8 +111,9 @@ fn App.close(edit self) {
 }
 
 fn App.show(edit self, target: Id) {
-  @report = Frozen.of(Report(@plant, Job { target }))
+  @report = Frozen.of(Report(@plant, Job { target, marked_leaks: @marked_leaks }))
   @selected_row = 0
+  @notice.clear()
 }
 
 // Selects the item's row, if it has one.

@@ -27,7 +27,7 @@ pub const no_drain_warning = "No drain is recorded inside the boundary."
 pub fn Report.new(plant: Plant, job: Job) -> Report {
   require job.target < plant.items.size
 
-  claim result.job == job
+  claim identical(result.job, job)
   claim match result.outcome {
     :enclosed(section) =>
       isolation.encloses(plant, job, section) and lists_section(plant, section, result.rows)

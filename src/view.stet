@@ -87,9 +87,18 @@ fn report_screen(edit app: App, report: Report) {
     verdict(report)
     ui.separator()
     row_list(edit app, report)
+    if not app.notice.is_empty() { ui.text(app.notice, style: caution) }
   }))
 
-  if ui.is_pressed(:enter, help: "open") { app.open_selection() }
+  if app.opening() is some(opening) {
+    help = if opening is :mark_leak(_) { "open as leaking" } else { "open" }
+    if ui.is_pressed(:enter, help: help) { app.open_selection() }
+  }
+
+  if app.selected_mark() is not none and ui.is_pressed(:char('u'), help: "unmark") {
+    app.unmark_selection()
+  }
+
   if ui.is_pressed(:escape, help: "back") { app.go_back() }
   if ui.is_pressed(:char('/'), help: "find") { app.new_search() }
   if ui.is_pressed(:char('q'), help: "quit") { ui.quit() }

@@ -3,6 +3,7 @@ import ./samples { feed_unit }
 
 const down = "\x1b[B"
 const end = "\x1b[F"
+const home = "\x1b[H"
 const escape = "\x1b"
 
 type Desk { app: App, session: ui.Session }
@@ -26,6 +27,12 @@ fn rows_of(frame: tui.Frame) -> List<Text> {
   inner
     .map(line => line.replace("│", "").words().list().join(" "))
     .filter(row => not row.is_empty())
+}
+
+// The tags of the rows that have this label.
+fn listed(frame: tui.Frame, label: Str) -> Text {
+  rows = rows_of(frame).filter(row => row.starts_with("{label} "))
+  rows.map(row => Text(row[label.size + 1..].cut(' ').0)).join(" ")
 }
 
 test "typing narrows the list, and the arrows choose from it" {
@@ -91,4 +98,37 @@ test "Enter does nothing when nothing matches" {
 test "each screen can be drawn at any size" (columns: u8, rows: u8) {
   var desk = Desk((Int(columns), Int(rows)))
   for keys in ["", "p101a\r", "/r130\r"] { _ = desk.press(keys) }
+}
+
+test "opening a valve marks it as leaking and pushes the boundary outward, until u" {
+  var desk = Desk((80, 30))
+  before = rows_of(desk.press("p101a\r"))
+  frame = desk.press("\r")
+  expect listed(frame, "CLOSE") == "V-103 V-104 V-100 V-111 V-102"
+  expect selection(frame) == "LEAKING V-101 Pump A suction marked as leaking"
+
+  // A second Enter changes nothing.
+  expect desk.press("\r").text() == frame.text()
+  expect rows_of(desk.press("u")) == before + ["V-101 is no longer marked as leaking."]
+}
+
+test "a leak can take away the boundary, and be unmarked from the open path" {
+  var desk = Desk()
+  frame = desk.press("p101a\r\r{home}{down}{down}\r")
+  expect frame.text().contains("NO BOUNDARY")
+  expect listed(frame, "OPEN PATH") == "TK-100 V-100 J-1 V-101 ST-101A P-101A"
+  expect listed(desk.press("u"), "CLOSE") == "V-103 V-104 V-100 V-111 V-102"
+}
+
+test "a mark holds for other equipment too" {
+  var desk = Desk()
+  frame = desk.press("an104\r\r/p101a\r")
+  expect listed(frame, "CLOSE") == "V-101 V-103 V-102" and listed(frame, "LEAKING") == "V-104"
+}
+
+test "a leak in the plant file can't be unmarked" {
+  var desk = Desk()
+  frame = desk.press("p101b\r{down.repeat(5)}")
+  expect selection(frame).starts_with("LEAKING V-112")
+  expect desk.press("u\ru").text() == frame.text()
 }
