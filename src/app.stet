@@ -6,6 +6,9 @@ import ./plant { Id, Plant }
 import ./report { Report, Row }
 import ./search { Index }
 
+// Printing ends the program, and p begins many tags, so it has to be confirmed.
+pub type Printing = not_asked | asking | confirmed
+
 pub type App {
   pub readonly plant: Frozen<Plant>,
   index: Frozen<Index>,
@@ -21,6 +24,7 @@ pub type App {
   marked_leaks: Set<Id> = Set(),
   // What the latest key did, where the rows don't make that plain.
   pub readonly notice: Text = "",
+  pub printing: Printing = :not_asked,
 }
   // What's on show always takes every marked leak into account.
   claim if @report is some(shown) { identical(shown.job.marked_leaks, @marked_leaks) }
@@ -90,6 +94,13 @@ fn App.set_mark(edit self, target: Id, valve: Id, is_marked: Bool) {
   if is_marked { @marked_leaks.add(valve) } else { _ = @marked_leaks.swap_remove(valve) }
   @show(target)
   @select(valve)
+}
+
+pub fn App.ask_to_print(edit self) {
+  match (@report else return).outcome {
+    :enclosed(_) => @printing = :asking
+    :open(_) => @notice = "There's no boundary, so no draft can be printed."
+  }
 }
 
 // Returns to the item that was open before this one, or else to the search.

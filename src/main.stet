@@ -1,12 +1,14 @@
 // isolate PLANT
 //
-// Loads a plant file, and lets the operator explore it on the terminal.
+// Loads a plant file, and lets the operator explore it on the terminal. Standard output gets the
+// draft and nothing else, so it can be sent to a file or a printer.
 import cli
 import io
 import screen_io { ScreenIo }
 import terminal
 import extra/term_ui as ui
 import ./app { App }
+import ./draft
 import ./plant { Plant }
 import ./plant_file
 import ./view
@@ -37,15 +39,28 @@ fn load(file: cli.File) -> Plant? {
 
 // Takes over the terminal, runs the view until it ends, and then puts the terminal back.
 fn run_on_screen(edit app: App) -> ui.Ending {
-  (ending, received) = terminal.full_screen(time_to_stop, screen => with ScreenIo = screen.io() {
-    ui.run(edit app, (edit draft, edit provider) => with ui.View = edit provider {
-      view.show(edit draft)
+  (ending, received) = terminal.take_over_output(() => {
+    terminal.full_screen(time_to_stop, screen => with ScreenIo = screen.io() {
+      ui.run(edit app, (edit state, edit provider) => with ui.View = edit provider {
+        view.show(edit state)
+      })
     })
   })
 
   // If a signal stopped the program, it exits by that signal once main has returned.
   if received is some(signal) { Signals.exit_with_signal(signal) }
   ending
+}
+
+fn print_draft(app: App, file: cli.File) -> u8 {
+  report = app.report else panic("a draft is only offered for an item that's open")
+  page = draft.text(app.plant, report, file.text(), Clock.now())
+    else panic("a draft is only offered if there's a boundary")
+  io.write_stdout(page) catch e {
+    return io.report(1, "isolate: the draft wasn't printed: {e}")
+  }
+
+  0
 }
 
 fn main() -> u8 {
@@ -56,6 +71,7 @@ fn main() -> u8 {
   }
 
   match ending {
+    :quit if app.printing is :confirmed => print_draft(app, options.plant)
     :quit => 0
     :interrupted => 130  // as a shell reports Ctrl-C
   }

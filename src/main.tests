@@ -57,3 +57,19 @@ test "it says so if the plant file is missing" {
   Fs.files.clear()
   expect main() == 1 and Stderr.bytes == "isolate: unit.plant: no such file or folder\n"
 }
+
+test "the draft is printed for the boundary that was on the screen" {
+  run_as_written()
+  Terminal.has_piped_output = true
+  Stdin.after(1s, "p101a\r\rpy")
+  expect main() == 0 and Terminal.mode is :normal
+  expect Stdout.out.contains("Valves to close (5)")
+    and Stdout.out.contains("[ ]  V-100  Tank outlet")
+}
+
+test "no draft is printed without a boundary, or without a yes" {
+  run_as_written()
+  Stdin.after(1s, each("r130\rpyq", "p101a\rq", "p101a\rp\x03"))
+  _ = main()
+  expect not Stdout.out.contains("DRAFT")
+}

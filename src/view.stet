@@ -99,9 +99,25 @@ fn report_screen(edit app: App, report: Report) {
     app.unmark_selection()
   }
 
+  print_help = if report.outcome is :enclosed(_) { "print draft" } else { "" }
+  if ui.is_pressed(:char('p'), help: print_help) { app.ask_to_print() }
   if ui.is_pressed(:escape, help: "back") { app.go_back() }
   if ui.is_pressed(:char('/'), help: "find") { app.new_search() }
   if ui.is_pressed(:char('q'), help: "quit") { ui.quit() }
+  if app.printing is :asking { print_dialog(edit app, title) }
+}
+
+fn print_dialog(edit app: App, title: Str) {
+  ui.dialog("print", "Print the draft?", gap: 1, () => {
+    ui.text("This ends the program, and prints the draft for {title}.")
+    if ui.is_pressed(:char('y'), help: "print") {
+      app.printing = :confirmed
+      ui.quit()
+    }
+
+    if ui.is_pressed(:escape, help: "cancel") { app.printing = :not_asked }
+    ui.key_help()
+  })
 }
 
 // This stays in view, so that rows which have scrolled off the screen are still counted.

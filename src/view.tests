@@ -1,4 +1,5 @@
 // A Session runs the view with no terminal.
+import ./draft
 import ./samples { feed_unit }
 
 const down = "\x1b[B"
@@ -131,4 +132,58 @@ test "a leak in the plant file can't be unmarked" {
   frame = desk.press("p101b\r{down.repeat(5)}")
   expect selection(frame).starts_with("LEAKING V-112")
   expect desk.press("u\ru").text() == frame.text()
+}
+
+test "a tag that's typed on the wrong screen doesn't end the program" {
+  var desk = Desk()
+  before = desk.press("p101a\r").text()
+  expect desk.press("p101b\r").text().contains("Print the draft?") and not desk.session.has_quit()
+  expect desk.press(escape).text() == before
+}
+
+test "with no boundary, p says why it doesn't print" {
+  var desk = Desk()
+  expect desk.press("r130\rpy").text().contains("no draft can be printed")
+  expect desk.app.printing is :not_asked and not desk.session.has_quit()
+}
+
+// The tags that have a box to tick in the draft.
+fn ticked(page: Str) -> Text {
+  page.lines()
+    .filter(line => line.starts_with("  [ ]"))
+    .map(line => Text(line[7..].cut(' ').0))
+    .join(" ")
+}
+
+test "after any keys, the draft and the screen list the same valves and drains" (
+  choices: List<u8>,
+) {
+  keys: List<Str> = [
+    "\r",
+    "\r",
+    down,
+    down,
+    home,
+    end,
+    "u",
+    escape,
+    "p",
+    "/p101a\r",
+    "/e120\r",
+    "/v1",
+  ]
+  var desk = Desk((100, 60))
+  for choice in choices {
+    frame = desk.press(keys[choice % keys.size])
+    report = desk.app.report else continue
+    page = draft.text(desk.app.plant, report, "", Moment.epoch())
+    if desk.app.printing is :asking {
+      expect page is not none
+      _ = desk.press(escape)
+      continue
+    }
+
+    expect (page is none) == frame.text().contains("NO BOUNDARY")
+    expect ticked(page else "") == "{listed(frame, "CLOSE")} {listed(frame, "DRAIN")}".trim()
+  }
 }

@@ -6,7 +6,28 @@ from terminal import Program
 
 PLANT = str(Path(__file__).resolve().parent.parent / "plants" / "feed-unit.plant")
 
-program = Program(PLANT)
-program.wait_for("Feed pump A")
-program.press("\x11")
-assert program.finish() == 0
+
+def run(steps, output="draft.txt"):
+    """Each step is some keys, and text that they should bring up. Returns the exit code."""
+    program = Program(PLANT, output)
+    program.wait_for("Feed pump A")
+    for keys, text in steps:
+        program.press(keys)
+        program.wait_for(text)
+    return program.finish()
+
+
+# A leak pushes the boundary out, and the file gets the draft and none of the screen.
+assert run([("p101a\r", "4 valves"), ("\r", "V-100"), ("p", "Print the draft?"), ("y", "")]) == 0
+draft = Path("draft.txt").read_text()
+assert draft.startswith("DRAFT ISOLATION LIST") and "\x1b" not in draft, draft
+boxes = [line.split()[2] for line in draft.splitlines() if line.startswith("  [ ]")]
+assert boxes == ["V-103", "V-104", "V-100", "V-111", "V-102", "D-101", "D-102"], draft
+
+# With no boundary, nothing is printed.
+assert run([("r130\r", "NO BOUNDARY"), ("py", "no draft"), ("q", "")]) == 0
+assert Path("draft.txt").read_text() == ""
+
+# A draft that can't be written isn't a success.
+if Path("/dev/full").exists():
+    assert run([("p101a\rpy", "the draft wasn't printed")], "/dev/full") == 1

@@ -12,11 +12,13 @@ ESCAPE_CODE = re.compile(r"\x1b\[[0-9;?<>=]*[ -/]*[@-~]")
 
 
 class Program:
-    def __init__(self, plant):
+    def __init__(self, plant, output):
+        """Starts `isolate PLANT > OUTPUT`."""
         program = os.environ["PROGRAM"]
         self.pid, self.terminal = pty.fork()
         if self.pid == 0:
             fcntl.ioctl(0, termios.TIOCSWINSZ, struct.pack("HHHH", 24, 100, 0, 0))
+            os.dup2(os.open(output, os.O_WRONLY | os.O_CREAT | os.O_TRUNC, 0o644), 1)
             os.execve(program, [program, plant], {**os.environ, "TERM": "xterm"})
         self.drawn = b""
 
