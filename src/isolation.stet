@@ -10,7 +10,12 @@ pub fn Job.is_leaking(self, plant: Plant, id: Id) -> Bool {
 }
 
 // Both lists have the items that are nearest to the target first.
-pub type Section { pub readonly inside: List<Id>, pub readonly boundary: List<Id> }
+pub type Section { pub readonly inside: List<Id>, pub readonly boundary: List<Id>, spread: Spread }
+
+// The shortest way along the pipes from the target to an item that's inside or on the boundary.
+pub fn Section.route_to(self, id: Id) -> List<Id>? {
+  if @spread.has(id) { @spread.path_from(id).reversed() } else { none }
+}
 
 // An open path runs from a source or an outlet to the target.
 pub type Outcome = enclosed(Section) | open(path: List<Id>)
@@ -45,7 +50,7 @@ pub fn isolate(plant: Plant, job: Job) -> Outcome {
       and (not inside.has(pipe.to) or spread.reached.has(pipe.from))
   }
 
-  :enclosed(Section { inside, boundary })
+  :enclosed(Section { inside, boundary, spread })
 }
 
 // A valve with the section on both sides keeps nothing out, and closing it could trap pressure.

@@ -4,6 +4,9 @@ import extra/tui { Style }
 import ./app { App }
 import ./report { Report, Role, no_drain_warning }
 
+// A longer route is shown by its two ends, which leaves the screen to the list.
+const max_route_items = 12
+
 const bold = Style { bold: true }
 const dim = Style { dim: true }
 const good = Style { color: :green, bold: true }
@@ -87,6 +90,7 @@ fn report_screen(edit app: App, report: Report) {
     verdict(report)
     ui.separator()
     row_list(edit app, report)
+    route_line(app, report)
     if not app.notice.is_empty() { ui.text(app.notice, style: caution) }
   }))
 
@@ -163,4 +167,17 @@ fn row_list(edit app: App, report: Report) {
       }
     },
   )
+}
+
+// Shows how the pipes lead to the selected row, to be followed on a drawing.
+fn route_line(app: App, report: Report) {
+  :enclosed(section) = report.outcome else return
+  row = app.selection() else return
+  ui.separator()
+  route = section.route_to(row.item) else return ui.label("Outside the boundary.", style: dim)
+
+  tags = route.map(id => app.plant.items[id].tag[..])
+  if tags.size <= max_route_items { return ui.text("Route: {tags.join(" ─ ")}") }
+  (first, last) = (tags.first_items(max_route_items / 2), tags.last_items(max_route_items / 2))
+  ui.text("Route: {first.join(" ─ ")} ─ ({tags.size - max_route_items} more) ─ {last.join(" ─ ")}")
 }

@@ -1,5 +1,6 @@
 // A Session runs the view with no terminal.
 import ./draft
+import ./plant_file
 import ./samples { feed_unit }
 
 const down = "\x1b[B"
@@ -64,6 +65,7 @@ test "opening a pump shows its valves, its drains and what else is lost" {
     "INSIDE ST-101A Pump A strainer",
     "INSIDE NRV-101A Pump A check valve one-way; can trap pressure",
     "NO SUPPLY AN-104 Sample analyzer",
+    "Route: P-101A ─ ST-101A ─ V-101",
   ]
 }
 
@@ -186,4 +188,20 @@ test "after any keys, the draft and the screen list the same valves and drains" 
     expect (page is none) == frame.text().contains("NO BOUNDARY")
     expect ticked(page else "") == "{listed(frame, "CLOSE")} {listed(frame, "DRAIN")}".trim()
   }
+}
+
+test "the route to the selected row is shown" {
+  var desk = Desk()
+  expect desk.press("p101a\r{down.repeat(3)}")
+    .text()
+    .contains("Route: P-101A ─ J-2 ─ NRV-101A ─ J-3 ─ V-102")
+  expect desk.press(end).text().contains("Outside the boundary.")
+}
+
+test "a long route is shown by its ends" {
+  var file = "source S\nvalve V\nequipment E0\npipe S -> V -> E0\n"
+  for n in 1..20 { file.add("equipment E{n}\npipe E{n - 1} -> E{n}\n") }
+  var desk = Desk { app: App(plant_file.parse(file)), session: ui.Session.new((100, 24)) }
+  expect rows_of(desk.press("e19\r")).last()
+    == "Route: E19 ─ E18 ─ E17 ─ E16 ─ E15 ─ E14 ─ (9 more) ─ E4 ─ E3 ─ E2 ─ E1 ─ E0 ─ V"
 }
