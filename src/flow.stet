@@ -27,12 +27,18 @@ pub fn losses(plant: Plant, section: Section) -> Losses {
   leads_to_boundary = reach(upstream, section.boundary, closed_now)
   has_way_out_after = reach(upstream, destinations, closed_after)
 
+  // Along two-way pipes, the way in passes for a way out, so look for new dead ends as well.
+  was_on_through_route = through_routes(plant, closed_now)
+  is_on_through_route = through_routes(plant, closed_after)
+
   inside = Set.of(section.inside)
   others = plant.ids().filter(id => not plant.items[id].kind.is_fitting and not inside.has(id))
   Losses {
     unsupplied: others.filter(id => is_fed_now[id] and not is_fed_after[id]),
     dead_headed: others.filter(id => {
-      is_fed_after[id] and leads_to_boundary[id] and not has_way_out_after[id]
+      is_blocked = leads_to_boundary[id] and not has_way_out_after[id]
+      is_new_dead_end = was_on_through_route[id] and not is_on_through_route[id]
+      is_fed_after[id] and (is_blocked or is_new_dead_end)
     }),
   }
 }
@@ -43,4 +49,27 @@ fn reach(edges: Graph, starts: [Id], is_closed: [Bool]) -> List<Bool> {
 
   // allow(slow-guard): checking the starts costs less than the search does
   edges.reached_along(open_starts, (_, to) => not is_closed[to])
+}
+
+// Flags the sources, outlets and consumers, and each item that has two separate ways to get to
+// them, whatever the arrows say. The rest are in dead ends, which nothing can flow through.
+//
+// The graph has a node for each item, then one for each pipe, and then a root that stands for all
+// of those ends together. An item has two separate ways if no node lies on all of its paths.
+fn through_routes(plant: Plant, is_closed: [Bool]) -> List<Bool> {
+  root = plant.items.size + plant.pipes.size
+  var links = List.filled(root + 1, List<Int>())
+  for index, pipe in plant.pipes {
+    for end in [pipe.from, pipe.to] {
+      if is_closed[end] { continue }
+      item_node = if plant.items[end].kind.takes_flow { root } else { end }
+      pipe_node = plant.items.size + index
+      links[item_node].push(pipe_node)
+      links[pipe_node].push(item_node)
+    }
+  }
+
+  dominators = Graph.of_lists(links).dominators(root)
+  plant.ids()
+    .map(id => plant.items[id].kind.takes_flow or dominators.immediate_dominator(id) == root)
 }

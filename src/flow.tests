@@ -32,7 +32,9 @@ test "a ring main feeds from its other side, but a pipe with an arrow doesn't fl
     pipe S -> J -> V1 -> P -> V2 -> X <-> K -> C
     pipe J -> K
     """
-  expect lost_for(plant_file.parse(ring), "P") == ("", "")
+
+  // X is still fed, but from its only open side.
+  expect lost_for(plant_file.parse(ring), "P") == ("", "X")
   expect lost_for(plant_file.parse(ring.replace("<->", "->")), "P") == ("X", "")
 }
 
@@ -46,6 +48,34 @@ test "a pump in a closed loop is dead-headed" {
     pipe TOP-UP -> P -> IN -> E -> OUT -> P
     """)
   expect lost_for(plant, "E") == ("", "P")
+}
+
+test "a filter on a two-way spur loses its flow, but a gauge on one never had any" {
+  plant = plant_file.parse("""
+    source S
+    junction J
+    outlet O
+    equipment FILTER
+    equipment GAUGE
+    valve V
+    consumer BOILER
+    pipe S -> J -> O
+    pipe J <-> FILTER <-> V <-> BOILER
+    pipe J <-> GAUGE
+    """)
+  expect lost_for(plant, "BOILER") == ("", "FILTER")
+}
+
+test "a return to the tank is a way out" {
+  plant = plant_file.parse("""
+    source TANK
+    equipment P
+    valve V
+    consumer BOILER
+    pipe TANK -> P -> V -> BOILER
+    pipe P -> TANK
+    """)
+  expect lost_for(plant, "BOILER") == ("", "")
 }
 
 test "a gauge isn't a way out" {
@@ -83,6 +113,33 @@ fn model_has_way_out(plant: Plant, id: Id, shut: [Id]) -> Bool {
   model_flow(plant, id, shut).any(end => plant.items[end].kind is :source | :outlet | :consumer)
 }
 
+type Way { items: List<Id> = [], pipes: List<Int> = [] }
+
+// Every path from `here` to a source, an outlet or a consumer, ignoring arrows.
+fn model_ways(plant: Plant, here: Id, avoided: [Id]) -> List<Way> {
+  if avoided.has(here) { return [] }
+  if plant.items[here].kind is :source | :outlet | :consumer { return [Way {}] }
+
+  var ways = List<Way>()
+  for index, pipe in plant.pipes {
+    if pipe.from != here and pipe.to != here { continue }
+    next = if pipe.from == here { pipe.to } else { pipe.from }
+    for way in model_ways(plant, next, avoided + [here]) {
+      ways.push(Way { items: way.items + [here], pipes: way.pipes + [index] })
+    }
+  }
+
+  ways
+}
+
+fn model_is_dead_end(plant: Plant, id: Id, shut: [Id]) -> Bool {
+  ways = model_ways(plant, id, shut)
+  not ways.any(a => ways.any(b => {
+    a.items.all(item => item == id or not b.items.has(item))
+      and a.pipes.all(pipe => not b.pipes.has(pipe))
+  }))
+}
+
 test "the losses match a plain model, and nothing stops flowing unreported" (seed: u64) {
   var rng = random.new(seed)
   plant = random_plant(edit rng)
@@ -103,7 +160,10 @@ test "the losses match a plain model, and nothing stops flowing unreported" (see
       is_blocked = not model_has_way_out(plant, id, after)
       feeds_boundary = model_flow(plant, id, now).any(end => section.boundary.has(end))
       expect is_unsupplied == (model_is_fed(plant, id, now) and not is_fed_after)
-      expect is_dead_headed == (is_fed_after and feeds_boundary and is_blocked)
+      is_new_dead_end =
+        model_is_dead_end(plant, id, after) and not model_is_dead_end(plant, id, now)
+      expect is_dead_headed
+        == (is_fed_after and ((feeds_boundary and is_blocked) or is_new_dead_end))
 
       flows_now = model_is_fed(plant, id, now) and model_has_way_out(plant, id, now)
       if flows_now and (is_blocked or not is_fed_after) { expect is_unsupplied or is_dead_headed }
