@@ -162,7 +162,7 @@ fn row_list(edit app: App, report: Report) {
       match column {
         0 => ui.label("{row.role.label} ", style: style_of(row.role))
         1 => ui.label("{item.tag} ", style: bold)
-        2 => ui.label("{item.description} ")
+        2 => ui.text(item.description)
         else => ui.text(report.note(app.plant, row))
       }
     },

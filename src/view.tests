@@ -205,3 +205,14 @@ test "a long route is shown by its ends" {
   expect rows_of(desk.press("e19\r")).last()
     == "Route: E19 ─ E18 ─ E17 ─ E16 ─ E15 ─ E14 ─ (9 more) ─ E4 ─ E3 ─ E2 ─ E1 ─ E0 ─ V"
 }
+
+test "a long description wraps, so that its last words aren't lost" {
+  file = """
+    source S
+    valve V "Suction block valve, up on the north platform, behind the ladder"
+    equipment P
+    pipe S -> V -> P
+    """
+  var desk = Desk { app: App(plant_file.parse(file)), session: ui.Session.new((80, 24)) }
+  expect desk.press("p\r").text().contains("ladder")
+}
