@@ -22,4 +22,23 @@ SPEC.md is a short brief. These are the readings that the program follows.
 4. I'm told of every drain inside the boundary, and never sent to one that's outside it.
 5. I'm told of everything that would lose its supply when those valves close.
 6. The draft says what the screen says, with every leak that I've marked taken into account.
-7. No line of the plant file is ever skipped. If one can't be understood, the file is refused.
+7. No statement in the plant file is ever skipped.
+   If one can't be understood, the file is refused.
+
+## Other rules
+- A source or an outlet never has a boundary of its own. To work on a tank, record it as equipment,
+  with a source that fills it.
+- Every valve at the section's edge is listed, even if nothing live is recorded beyond it.
+- A sound valve with the section on both sides is listed as inside, and not as one to close.
+- Of several open paths, a shortest one is shown.
+- A valve that's normally closed supplies nothing, even if it leaks.
+- Equipment, consumers and outlets are listed as losing flow. Valves, drains and junctions aren't.
+- An item has "no way out" if it fed a boundary valve and its arrows would no longer lead to an
+  outlet, a consumer or back to a source, or if it would be left in a new dead end.
+- Flow is judged by connections alone, with no pressures or rates. A small take-off counts as a way
+  out, and an item on two-way pipes between two sources counts as flowing.
+- Tags that differ only in case are the same tag. The search also ignores spaces and `-_./` in them.
+- A leak that's recorded in the plant file can't be unmarked on the screen.
+- A draft's time is in UTC.
+- The exit code is 0 after a quit, with or without a draft, and 130 after Ctrl-C. It's 1 if the plant
+  file, the terminal or the output can't be used, and 2 for a wrong command line.

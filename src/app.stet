@@ -90,7 +90,7 @@ pub fn App.unmark_selection(edit self) {
 }
 
 fn App.set_mark(edit self, target: Id, valve: Id, is_marked: Bool) {
-  @report = none
+  @report = none  // It's about to be out of date.
   if is_marked { @marked_leaks.add(valve) } else { _ = @marked_leaks.swap_remove(valve) }
   @show(target)
   @select(valve)
