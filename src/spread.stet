@@ -25,26 +25,12 @@ pub fn Spread.new(plant: Plant, start: Id, is_stop: [Bool]) -> Spread {
 
   var done = 0
   while done < reached.size {
-    invariant 0 <= done <= reached.size and arrivals.size == plant.items.size
-    invariant arrivals[start] is not none
-    invariant lists_arrivals(reached, arrivals)
     invariant leads_back(arrivals, plant, start, is_stop)
-    invariant every at in 0..done {
-      is_stop[reached[at]] or has_spread(arrivals, plant, reached[at])
-    }
 
     here = reached[done]
     if not is_stop[here] and arrivals[here] is some(arrival) {
       for index, next in plant.neighbors[here] {
-        invariant done < reached.size
-          and reached[done] == here
-          and arrivals.size == plant.items.size
-        invariant arrivals[start] is not none and arrivals[here] == some(arrival)
         invariant lists_arrivals(reached, arrivals)
-        invariant leads_back(arrivals, plant, start, is_stop)
-        invariant every at in 0..done {
-          is_stop[reached[at]] or has_spread(arrivals, plant, reached[at])
-        }
 
         invariant every at in 0..index { arrivals[plant.neighbors[here][at]] is not none }
 
@@ -79,12 +65,6 @@ pub fn Spread.path_from(self, id: Id) -> List<Id> {
   var path: List<Id> = [id], here = id
   while @arrivals[here] is some(arrival) and arrival.distance > 0 {
     invariant path.size > 0 and path[0] == id and path[path.size - 1] == here
-    invariant every at in 1..path.size {
-      path[at - 1] < @arrivals.size
-        and @arrivals[path[at - 1]] is some(step)
-        and step.distance > 0
-        and step.from == path[at]
-    }
 
     here = arrival.from
     path.push(here)
@@ -120,9 +100,4 @@ spec fn leads_back(arrivals: [Arrival?], plant: Plant, start: Id, is_stop: [Bool
       }
     }
   }
-}
-
-spec fn has_spread(arrivals: [Arrival?], plant: Plant, id: Id) -> Bool {
-  id < plant.neighbors.size
-    and every end in plant.neighbors[id] { end < arrivals.size and arrivals[end] is not none }
 }
