@@ -113,10 +113,35 @@ fn parse_item(kind: Kind, text: Str) -> Item {
   if quoted is some(unfinished) {
     description = unfinished.strip_suffix(`"`)
       else fail BadLine { message: "a line that has a description has to end with its quote" }
+    refuse_hidden_words(description)
     item.description = description.words().list().join(" ")
   }
 
   item
+}
+
+// A quote inside a description may have been meant to end it, as in `"2" leaking "Suction"`. So it
+// has to look like an inch mark, and what follows it mustn't look like a state or a pipe.
+fn refuse_hidden_words(description: Str) {
+  (_, some(after_quote)) = description.cut('"') else return
+
+  chars = description.char_list()
+  for at, char in chars {
+    follows_number = at > 0 and chars[at - 1] is '0'..='9' | '¼'..='¾' | '⅛'..='⅞'
+    if char == '"' and not follows_number {
+      fail BadLine {
+        message: "a description can only have a quote in it as an inch mark, after a number",
+      }
+    }
+  }
+
+  for word in ["leaking", "closed", "->"] {
+    if after_quote.lower_ascii().contains(word) {
+      fail BadLine {
+        message: "{word} follows a quote, so it may not be meant as a part of the description",
+      }
+    }
+  }
 }
 
 fn Register.declare(edit self, item: Item, line: Int) {

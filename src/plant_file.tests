@@ -46,6 +46,36 @@ test "a leak that's recorded wrongly is never taken for a description" {
   expect problems_in("drain D-1 leaking") == ["1: only a valve can be recorded as leaking"]
 }
 
+test "what's written between two descriptions is never taken for a part of one" {
+  line = each(
+    `valve V1 "2" leaking "Suction"`,
+    `valve V1 "2" closed "Suction"`,
+    `valve V1 "2" leaks "Suction"`,
+    `valve V1 "2"leaking"Suction"`,
+    `valve V1 "Suction" leaking # 2"`,
+    `valve V1 "Suction" pipe S -> P "Bypass"`,
+  )
+  expect problems_in("source S\nequipment P\npipe S -> V1 -> P\n{line}")
+    == ["4: a description can only have a quote in it as an inch mark, after a number"]
+}
+
+test "nor is what follows a quote that could be either an inch mark or the end" {
+  (line, word) = each(
+    (`valve V1 "2" leaking"`, "leaking"),
+    (`valve V1 "Line 2" Leaking, 3"`, "leaking"),
+    (`valve V1 "Line 2" closed # 3"`, "closed"),
+    (`valve V1 "Line 2" pipe S -> P # 3"`, "->"),
+  )
+  expect problems_in("source S\nequipment P\npipe S -> V1 -> P\n{line}")
+    == ["4: {word} follows a quote, so it may not be meant as a part of the description"]
+}
+
+test "a description can have inch marks" {
+  description = each(`6" x 4" pipe spool`, `1½" leak-off`, `closed drain, 3/4"`)
+  expect parse("source S \"{description}\"\noutlet O\npipe S -> O").items[0].description
+    == description
+}
+
 test "every bad declaration is reported, with its line" {
   expect problems_in("valve V-1\nvalve\n\nequipment v-1\nvalve \"Suction\"\npump P-1") == [
     "2: expected a tag after valve",
