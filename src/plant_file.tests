@@ -1,3 +1,6 @@
+import random
+import ./samples { pick, random_valid_plant }
+
 // Returns each problem as "line: message".
 fn problems_in(text: Str) -> List<Text> {
   _ = parse(text) catch refused {
@@ -148,4 +151,136 @@ test "an arrow that's the wrong way round is found" {
 test "a part that's joined to no source is refused, since its draft would list no valves" {
   expect problems_in("source A\noutlet B\nequipment P\nequipment Q\npipe A -> B\npipe P <-> Q")
     == ["3: no arrows lead from a source to P or 1 other item"]
+}
+
+table word_for(kind: Kind) -> Str {
+  :equipment => "equipment"
+  :consumer  => "consumer"
+  :source    => "source"
+  :outlet    => "outlet"
+  :valve     => "valve"
+  :one_way   => "one-way"
+  :drain     => "drain"
+  :junction  => "junction"
+}
+
+// The words of each line of a file for this plant, with its lines and its states in any order.
+fn statements_for(edit rng: random.Rng, plant: Plant) -> List<List<Text>> {
+  var lines: List<List<Text>> = [[], ["#", "valve", "GONE", "leaking"], ["#pipe", "A", "->", "B"]]
+  for item in plant.items {
+    var states = List<Text>()
+    if item.is_closed { states.push("closed") }
+    if item.is_leaking { states.push("leaking") }
+    rng.shuffle(edit states)
+
+    var words = [Text(word_for(item.kind)), item.tag] + states
+    if not item.description.is_empty() { words.push("\"{item.description}\"") }
+    lines.push(words)
+  }
+
+  for at, pipe in plant.pipes {
+    goes_on = at > 0 and plant.pipes[at - 1].to == pipe.from and rng.below(4) > 0
+    if not goes_on { lines.push(["pipe", plant.items[pipe.from].tag]) }
+    tag = plant.items[pipe.to].tag
+    lines[lines.size - 1].push(if pipe.is_two_way { "<->" } else { "->" })
+    lines[lines.size - 1].push(if rng.below(3) == 0 { unicode.lower(tag) } else { tag })
+  }
+
+  rng.shuffle(edit lines)
+  lines
+}
+
+fn file_of(edit rng: random.Rng, lines: [List<Text>]) -> Text {
+  var file = Text(pick(edit rng, ["", "\u{feff}"]))
+  for at, words in lines {
+    if at > 0 { file.add(pick(edit rng, ["\n", " \n", "\r\n", "\n\t"])) }
+    file.add(words.join(pick(edit rng, [" ", "\t", "   "])))
+  }
+
+  file
+}
+
+// Each pipe as it would be written. Unlike ids, these don't depend on the order of the lines.
+fn pipes_by_tag(plant: Plant) -> List<Text> {
+  plant.pipes
+    .map(pipe => {
+      arrow = if pipe.is_two_way { "<->" } else { "->" }
+      unicode.lower("{plant.items[pipe.from].tag} {arrow} {plant.items[pipe.to].tag}")
+    })
+    .sorted()
+}
+
+test "every item, state and pipe that's written reaches the plant, and nothing else does" (
+  seed: u64,
+) {
+  var rng = random.new(seed)
+  written = random_valid_plant(edit rng)
+  lines = statements_for(edit rng, written)
+  plant = parse(file_of(edit rng, lines))
+  expect plant.items.sorted_by(item => item.tag[..])
+    == written.items.sorted_by(item => item.tag[..])
+  expect pipes_by_tag(plant) == pipes_by_tag(written)
+}
+
+// Makes one slip of the sort that people make in an editor.
+fn slip(edit rng: random.Rng, edit lines: List<List<Text>>) {
+  strays: List<Text> = [
+    "leaking",
+    "closed",
+    `leaking "Note"`,
+    `"2" leaking`,
+    `"2" closed`,
+    `# 3"`,
+    `"`,
+    "->",
+    "pipe",
+  ]
+  at = rng.below(lines.size)
+  place = rng.below(lines[at].size + 1)
+  match rng.below(5) {
+    0 if at > 0 => {
+      joined = lines.remove(at)
+      lines[at - 1].append(joined)
+    }
+    1 if place < lines[at].size => _ = lines[at].remove(place)
+    2 if place + 1 < lines[at].size => lines[at].swap(place, place + 1)
+    else => lines[at].insert(place, pick(edit rng, strays))
+  }
+}
+
+// Checks the plant against a reading of the file in which a description ends at its second quote.
+fn expect_nothing_skipped(file: Str, plant: Plant) {
+  var declared = 0, pipes = List<Text>()
+  for line in file.lines() {
+    pieces = line.split('"').list()
+    unquoted = ([pieces[0]] + pieces.last_items(max(pieces.size - 2, 0))).join(" ")
+    words = unquoted.words().list()
+    if words.is_empty() or words[0].starts_with("#") { continue }
+
+    for at, word in words {
+      if word is "->" | "<->" { pipes.push(unicode.lower(words[at - 1..=at + 1].join(" "))) }
+    }
+
+    if words[0] == "pipe" { continue }
+    item = plant.items[declared]
+    expect word_for(item.kind) == words[0] and item.tag == words[1]
+    expect item.is_leaking == words[2..].has("leaking")
+    expect item.is_closed == words[2..].has("closed")
+    declared += 1
+  }
+
+  expect declared == plant.items.size and pipes.sorted() == pipes_by_tag(plant)
+}
+
+test "a file with slips in it is refused, or else nothing in it is skipped" (seed: u64) {
+  var rng = random.new(seed)
+  written = random_valid_plant(edit rng)
+  sound = statements_for(edit rng, written)
+  for _ in 0..20 {
+    var lines = copy sound
+    for _ in 0..1 + rng.below(2) { slip(edit rng, edit lines) }
+    file = file_of(edit rng, lines)
+    plant = parse(file) catch _ { continue }
+    expect_nothing_skipped(file, plant)
+  }
 }

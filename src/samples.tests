@@ -32,3 +32,72 @@ pub fn random_plant(edit rng: random.Rng) -> Plant {
 
   plant
 }
+
+// Grows a plant that a plant file can describe, with bypasses, loops and pipes side by side.
+pub fn random_valid_plant(edit rng: random.Rng) -> Plant {
+  var sketch = Sketch {}
+  var hubs: List<Id> = [sketch.add(edit rng, :source)]
+  kinds: List<Kind> = [:equipment, :equipment, :equipment, :junction, :consumer, :outlet, :source]
+  for _ in 0..1 + rng.below(6) {
+    kind = pick(edit rng, kinds)
+    hub = sketch.add(edit rng, kind)
+    feeder = pick(edit rng, hubs)
+    sketch.run(edit rng, feeder, hub)
+    hubs.push(hub)
+    if kind is :junction or rng.below(3) == 0 {
+      drain = sketch.add(edit rng, :drain)
+      sketch.pipes.push(Pipe { from: hub, to: drain })
+    }
+  }
+
+  for _ in 0..rng.below(4) {
+    (from, to) = (pick(edit rng, hubs), pick(edit rng, hubs))
+    if from != to { sketch.run(edit rng, from, to) }
+  }
+
+  var plant = Plant.new(sketch.items)
+  for pipe in sketch.pipes { plant.connect(pipe) }
+  plant
+}
+
+pub fn pick<T: Copy>(edit rng: random.Rng, choices: [T]) -> T { choices[rng.below(choices.size)] }
+
+type Sketch { items: List<Item> = [], pipes: List<Pipe> = [] }
+
+// Most of these look like some other part of a plant file.
+const tag_prefixes: List<Text> = ["T-", "t", "#", "pipe", "leaking", "Ü/"]
+
+const descriptions: List<Text> = [
+  "",
+  "",
+  "Feed",
+  `2" suction, #1`,
+  "was leaking",
+  "closed drain",
+  "A -> B",
+  `6" x 4"`,
+]
+
+fn Sketch.add(edit self, edit rng: random.Rng, kind: Kind) -> Id {
+  id = @items.size
+  tag = "{pick(edit rng, tag_prefixes)}{id}"
+  description = pick(edit rng, descriptions)
+  is_closed = kind is :valve and rng.below(5) == 0
+  is_leaking = kind is :valve and rng.below(5) == 0
+  @items.push(Item { tag, kind, description, is_closed, is_leaking })
+  id
+}
+
+// Joins two items by a run of pipes, which may have valves along it.
+fn Sketch.run(edit self, edit rng: random.Rng, from: Id, to: Id) {
+  is_two_way = rng.below(4) == 0
+  var here = from
+  for _ in 0..pick(edit rng, [0, 1, 1, 1, 2, 2]) {
+    is_one_way = not is_two_way and rng.below(6) == 0
+    valve = @add(edit rng, if is_one_way { :one_way } else { :valve })
+    @pipes.push(Pipe { from: here, to: valve, is_two_way })
+    here = valve
+  }
+
+  @pipes.push(Pipe { from: here, to, is_two_way })
+}
