@@ -3,6 +3,7 @@
 import graph { Graph }
 import ./isolation { Section }
 import ./plant { Id, Plant }
+import ./reach { open_flags, reach }
 
 // These are outside the section, and in the order of the plant file.
 pub data Losses {
@@ -13,23 +14,17 @@ pub data Losses {
 }
 
 pub fn losses(plant: Plant, section: Section) -> Losses {
-  closed_now = plant.items.map(item => item.is_closed)
-  var closed_after = copy closed_now
-  for valve in section.boundary { closed_after[valve] = true }
-
-  downstream = plant.flow_graph()
   sources = plant.ids().filter(id => plant.items[id].kind is :source)
-  is_fed_now = reach(downstream, sources, closed_now)
-  is_fed_after = reach(downstream, sources, closed_after)
+  is_fed_now = reach(plant, [], :downstream, sources)
+  is_fed_after = reach(plant, section.boundary, :downstream, sources)
 
-  upstream = downstream.reversed()
   destinations = plant.ids().filter(id => plant.items[id].kind.takes_flow)
-  leads_to_boundary = reach(upstream, section.boundary, closed_now)
-  has_way_out_after = reach(upstream, destinations, closed_after)
+  leads_to_boundary = reach(plant, [], :upstream, section.boundary)
+  has_way_out_after = reach(plant, section.boundary, :upstream, destinations)
 
   // Along two-way pipes, the way in passes for a way out, so look for new dead ends as well.
-  was_on_through_route = through_routes(plant, closed_now)
-  is_on_through_route = through_routes(plant, closed_after)
+  was_on_through_route = through_routes(plant, [])
+  is_on_through_route = through_routes(plant, section.boundary)
 
   inside = Set.of(section.inside)
   others = plant.ids().filter(id => not plant.items[id].kind.is_fitting and not inside.has(id))
@@ -43,25 +38,18 @@ pub fn losses(plant: Plant, section: Section) -> Losses {
   }
 }
 
-// Flags each item that the edges lead to from the starts, without touching a closed valve.
-fn reach(edges: Graph, starts: [Id], is_closed: [Bool]) -> List<Bool> {
-  open_starts = starts.filter(id => not is_closed[id]).map(id => Int(id))
-
-  // allow(slow-guard): checking the starts costs less than the search does
-  edges.reached_along(open_starts, (_, to) => not is_closed[to])
-}
-
 // Flags the sources, outlets and consumers, and each item that has two separate ways to get to
 // them, whatever the arrows say. The rest are in dead ends, which nothing can flow through.
 //
 // The graph has a node for each item, then one for each pipe, and then a root that stands for all
 // of those ends together. An item has two separate ways if no node lies on all of its paths.
-fn through_routes(plant: Plant, is_closed: [Bool]) -> List<Bool> {
+fn through_routes(plant: Plant, shut: [Id]) -> List<Bool> {
+  is_open = open_flags(plant, shut)
   root = plant.items.size + plant.pipes.size
   var links = List.filled(root + 1, List<Int>())
   for index, pipe in plant.pipes {
     for end in [pipe.from, pipe.to] {
-      if is_closed[end] { continue }
+      if not is_open[end] { continue }
       item_node = if plant.items[end].kind.takes_flow { root } else { end }
       pipe_node = plant.items.size + index
       links[item_node].push(pipe_node)
