@@ -1,7 +1,7 @@
 import random
 import ./isolation { Job }
 import ./plant_file
-import ./samples { feed_unit, id_of, random_plant, tags_of }
+import ./samples { feed_unit, id_of, random_plant, random_valid_plant, tags_of }
 
 // Returns the tags of what loses its supply, and of what's dead-headed.
 fn lost_for(plant: Plant, target: Str) -> (Text, Text) {
@@ -91,6 +91,21 @@ test "a gauge isn't a way out" {
   expect lost_for(plant, "BOILER") == ("", "P")
 }
 
+test "a valve that's normally closed supplies nothing, even if it leaks" {
+  plant = plant_file.parse("""
+    source S
+    source SPARE
+    valve V1
+    equipment P
+    valve V2
+    valve TIE closed leaking
+    consumer C
+    pipe S -> V1 -> P -> V2 -> C
+    pipe SPARE -> TIE -> C
+    """)
+  expect lost_for(plant, "P") == ("C", "")
+}
+
 // The model: everywhere that flow can get to from one item, by the list of pipes alone.
 fn model_flow(plant: Plant, start: Id, shut: [Id]) -> Set<Id> {
   var wet = Set.of([start])
@@ -142,10 +157,20 @@ fn model_is_dead_end(plant: Plant, id: Id, shut: [Id]) -> Bool {
 
 test "the losses match a plain model, and nothing stops flowing unreported" (seed: u64) {
   var rng = random.new(seed)
-  plant = random_plant(edit rng)
+  expect_model_losses(random_plant(edit rng), Set())
+}
+
+test "they do so too once leaks have pushed the boundary outward" (seed: u64) {
+  var rng = random.new(seed)
+  plant = if rng.below(2) == 0 { random_plant(edit rng) } else { random_valid_plant(edit rng) }
+  marked_leaks = plant.ids().filter(id => plant.items[id].kind is :valve and rng.below(4) == 0)
+  expect_model_losses(plant, Set.of(marked_leaks))
+}
+
+fn expect_model_losses(plant: Plant, marked_leaks: Set<Id>) {
   now = plant.ids().filter(id => plant.items[id].is_closed)
   for target in plant.ids() {
-    :enclosed(section) = isolation.isolate(plant, Job { target }) else continue
+    :enclosed(section) = isolation.isolate(plant, Job { target, marked_leaks }) else continue
     after = now + section.boundary
     lost = losses(plant, section)
     for id, item in plant.items {

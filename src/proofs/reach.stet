@@ -137,3 +137,27 @@ proof fn reached_is_flagged(
     }
   }
 }
+
+// If shutting some valves cuts a route, then the rest of that route leads on from one of them.
+pub proof fn only_a_valve_on_the_way_cuts_off(
+  plant: Plant,
+  shut: [Id],
+  direction: Direction,
+  start: Id,
+  end: Id,
+) {
+  require leads(plant, [], direction, start, end)
+  claim leads(plant, shut, direction, start, end) or is_reached(plant, [], direction, shut, end)
+
+  prove every route: Route {
+    if is_route(plant, [], direction, start, end, route.ids) {
+      leads(plant, shut, direction, start, end) or is_reached(plant, [], direction, shut, end)
+    }
+  } by {
+    if route.ids.find_where(id => shut.has(id)) is some(at) {
+      route_leads(plant, [], direction, route.ids[at], end, Route { ids: route.ids[at..] })
+    } else {
+      route_leads(plant, shut, direction, start, end, route)
+    }
+  }
+}
