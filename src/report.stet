@@ -28,11 +28,7 @@ pub fn Report.new(plant: Plant, job: Job) -> Report {
   require job.target < plant.items.size
 
   claim identical(result.job, job)
-  claim match result.outcome {
-    :enclosed(section) =>
-      isolation.encloses(plant, job, section) and lists_section(plant, section, result.rows)
-    :open(path) => isolation.is_open_path(plant, job, path)
-  }
+  claim result.is_true_of(plant)
 
   outcome = isolation.isolate(plant, job)
   rows = match outcome {
@@ -43,27 +39,8 @@ pub fn Report.new(plant: Plant, job: Job) -> Report {
   Report { job, outcome, rows }
 }
 
-// The valves to close are just the boundary's, and the drains are just those inside it.
-pub spec fn lists_section(plant: Plant, section: Section, rows: [Row]) -> Bool {
-  (every id in section.boundary { rows.has(Row { role: :boundary, item: id }) })
-    and (every id in section.inside {
-      not is_drain(plant, id) or rows.has(Row { role: :drain, item: id })
-    })
-    and every row in rows {
-      match row.role {
-        :boundary => section.boundary.has(row.item)
-        :drain => section.inside.has(row.item) and is_drain(plant, row.item)
-        else => true
-      }
-    }
-}
-
-spec fn is_drain(plant: Plant, id: Id) -> Bool {
-  id < plant.items.size and plant.items[id].kind is :drain
-}
-
 fn section_rows(plant: Plant, job: Job, section: Section) -> List<Row> {
-  claim lists_section(plant, section, result)
+  claim lists_section(plant, job, section, result)
 
   drains = section.inside.filter(id => plant.items[id].kind is :drain)
   leaks = section.inside.filter(id => job.is_leaking(plant, id))
@@ -75,15 +52,35 @@ fn section_rows(plant: Plant, job: Job, section: Section) -> List<Row> {
 
   lost = flow.losses(plant, section)
 
-  rows_of(:boundary, section.boundary)
+  rows = rows_of(:boundary, section.boundary)
     + rows_of(:leak, leaks)
     + rows_of(:drain, drains)
     + rows_of(:inside, others)
     + rows_of(:unsupplied, lost.unsupplied)
     + rows_of(:dead_headed, lost.dead_headed)
+  prove every id: Id {
+    rows.has(Row { role: :boundary, item: id }) == section.boundary.has(id)
+  }
+
+  prove every id: Id { rows.has(Row { role: :leak, item: id }) == leaks.has(id) }
+  prove every id: Id { rows.has(Row { role: :drain, item: id }) == drains.has(id) }
+  prove every id: Id { rows.has(Row { role: :inside, item: id }) == others.has(id) }
+  prove every id: Id {
+    rows.has(Row { role: :unsupplied, item: id }) == lost.unsupplied.has(id)
+  }
+
+  prove every id: Id {
+    rows.has(Row { role: :dead_headed, item: id }) == lost.dead_headed.has(id)
+  }
+
+  rows
 }
 
-fn rows_of(role: Role, ids: [Id]) -> List<Row> { ids.map(item => Row { role, item }) }
+fn rows_of(role: Role, ids: [Id]) -> List<Row> {
+  claim every row: Row { result.has(row) == (row.role == role and ids.has(row.item)) }
+
+  ids.map(item => Row { role, item })
+}
 
 pub fn Report.count(self, role: Role) -> Size { @rows.count(row => row.role == role) }
 
@@ -108,4 +105,52 @@ pub fn Report.note(self, plant: Plant, row: Row) -> Text {
   }
 
   facts.join("; ")
+}
+
+// The rules below say what each row means, and share no helper with the code above.
+
+pub spec fn Report.is_true_of(self, plant: Plant) -> Bool {
+  match @outcome {
+    :enclosed(section) =>
+      isolation.encloses(plant, @job, section) and lists_section(plant, @job, section, @rows)
+    :open(path) => isolation.is_open_path(plant, @job, path) and lists_path(path, @rows)
+  }
+}
+
+// The rows are the whole path, in its order, and nothing else.
+spec fn lists_path(path: [Id], rows: [Row]) -> Bool {
+  rows.size == path.size
+    and every at, row in rows { row.role is :open_path and row.item == path[at] }
+}
+
+// Every row that's due is there. The only others are for new dead ends, which are only tested.
+spec fn lists_section(plant: Plant, job: Job, section: Section, rows: [Row]) -> Bool {
+  (every row: Row {
+    if is_due(plant, job, section, row) { rows.has(row) }
+  })
+    and every row in rows {
+      is_due(plant, job, section, row)
+        or (row.role is :dead_headed and flow.stays_supplied(plant, section, row.item))
+    }
+}
+
+spec fn is_due(plant: Plant, job: Job, section: Section, row: Row) -> Bool {
+  id = row.item
+  is_inside = id < plant.items.size and section.inside.has(id)
+  match row.role {
+    :boundary => section.boundary.has(id)
+    :leak => is_inside and is_known_to_leak(plant, job, id)
+    :drain => is_inside and plant.items[id].kind is :drain
+    :inside => is_inside
+      and id != job.target
+      and plant.items[id].kind is not :drain | :junction
+      and not is_known_to_leak(plant, job, id)
+    :unsupplied => flow.loses_supply(plant, section, id)
+    :dead_headed => flow.loses_way_out(plant, section, id)
+    :open_path => false
+  }
+}
+
+spec fn is_known_to_leak(plant: Plant, job: Job, id: Id) -> Bool {
+  job.marked_leaks.has(id) or (id < plant.items.size and plant.items[id].is_leaking)
 }
