@@ -28,6 +28,13 @@ pub type App {
 }
   // What's on show always takes every marked leak into account.
   claim if @report is some(shown) { identical(shown.job.marked_leaks, @marked_leaks) }
+  // It's also a true report on the plant that was loaded, which never changes.
+  claim if @report is some(shown) { shown.is_true_of(@plant) }
+  claim every method { identical(@plant, old @plant) }
+  // A mark is never lost, unless the operator takes it off.
+  claim every method except [unmark_selection, set_mark] {
+    every valve in old @marked_leaks { @marked_leaks.has(valve) }
+  }
 
 pub fn App.new(take plant: Plant) -> App {
   index = Index(plant)
@@ -62,6 +69,11 @@ pub fn App.opening(self) -> Opening? {
 }
 
 pub fn App.open_selection(edit self) {
+  // Once a valve on the boundary has been opened, it's marked, and the same item is still on show.
+  claim if (old self).selection() is some(row) and row.role is :boundary {
+    @marked_leaks.has(row.item) and @report?.job.target == old @report?.job.target
+  }
+
   target = @report?.job.target else return
   match @opening() {
     some(:mark_leak(valve)) => {
@@ -83,6 +95,10 @@ pub fn App.selected_mark(self) -> Id? {
 }
 
 pub fn App.unmark_selection(edit self) {
+  claim every valve in old @marked_leaks {
+    @marked_leaks.has(valve) or (old self).selection()?.item == valve
+  }
+
   target = @report?.job.target else return
   valve = @selected_mark() else return
   @set_mark(target, valve, false)

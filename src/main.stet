@@ -21,6 +21,10 @@ Options is cli.Cli { plant as "PLANT" }
 // How long the program has to finish after a signal such as SIGTERM.
 const time_to_stop = 5s
 
+// Apart from the screen and --help, standard output gets only a draft, just as it was made.
+claim never uses Stdout except [io.write_stdout, run_on_screen, cli.read, cli.report]
+claim before io.write_stdout(bytes) { last draft.text returned some(page) and bytes == page.bytes }
+
 // Returns none once it has said what's wrong with the file.
 fn load(file: cli.File) -> Plant? {
   text = io.read_text(file.path()) catch e {
