@@ -18,36 +18,24 @@ type Statement = nothing | item(Item) | pipes(links: List<Text>)
 
 // The items that have been declared so far.
 type Register { items: List<Item> = [], lines: List<Int> = [], ids: Map<Text, Id> = Map() }
+  claim every key, id in @ids { id < @items.size and unicode.name_key(@items[id].tag) == key }
+
+// These wait until every item is declared.
+type PipeLine { line: Int, links: List<Text> }
 
 pub fn parse(text: Str) -> Plant {
-  var register = Register {}, pipe_lines = List<(Int, List<Text>)>(), problems = List<Problem>()
-  for index, content in text.trim_prefix("\u{feff}").lines() {
-    line = index + 1
-    {
-      match parse_line(content) {
-        :nothing => {}
-        :item(item) => register.declare(item, line)
-        :pipes(links) => pipe_lines.push((line, links))
-      }
-    } catch bad {
-      problems.push(Problem { line, message: bad.message })
+  // If the file isn't refused, every line was understood, and what it says is in the plant.
+  claim if succeeds {
+    every line in lines_of(text) {
+      parse_line(line) returns statement and is_recorded(result, statement)
     }
   }
 
-  // Each stage stops here, since its problems would cause misleading ones in the next.
-  refuse_if_any(problems)
+  // Each stage stops at its own problems, since they would cause misleading ones in the next.
+  (register, pipe_lines) = read_lines(lines_of(text))
+  plant = lay_pipes(register, pipe_lines)
 
-  var plant = Plant.new(register.items)
-  for (line, links) in pipe_lines {
-    {
-      for pipe in register.pipes_along(links) { plant.connect(pipe) }
-    } catch bad {
-      problems.push(Problem { line, message: bad.message })
-    }
-  }
-
-  refuse_if_any(problems)
-
+  var problems = List<Problem>()
   if plant.items.is_empty() {
     problems.push(Problem { line: 1, message: "no item is declared" })
   }
@@ -60,11 +48,94 @@ pub fn parse(text: Str) -> Plant {
   plant
 }
 
+fn lines_of(text: Str) -> List<Str> { text.trim_prefix("\u{feff}").lines() }
+
+fn read_lines(lines: [Str]) -> (Register, List<PipeLine>) {
+  claim if succeeds {
+    every content in lines {
+      parse_line(content) returns statement and is_kept(result.0.items, result.1, statement)
+    }
+  }
+
+  var register = Register {}, pipe_lines = List<PipeLine>(), problems = List<Problem>()
+  for index, content in lines {
+    invariant if problems.is_empty() {
+      every done in lines[..index] {
+        parse_line(done) returns statement and is_kept(register.items, pipe_lines, statement)
+      }
+    }
+
+    line = index + 1
+    {
+      match parse_line(content) {
+        :nothing => {}
+        :item(item) => register.declare(item, line)
+        :pipes(links) => pipe_lines.push(PipeLine { line, links })
+      }
+    } catch bad {
+      problems.push(Problem { line, message: bad.message })
+    }
+  }
+
+  refuse_if_any(problems)
+  (register, pipe_lines)
+}
+
+fn lay_pipes(register: Register, pipe_lines: [PipeLine]) -> Plant {
+  claim if succeeds {
+    result.items == register.items
+      and every each in pipe_lines { has_chain(result.items, result.pipes, each.links) }
+  }
+
+  var plant = Plant.new(register.items), problems = List<Problem>()
+  for index, each in pipe_lines {
+    invariant plant.items == register.items
+    invariant if problems.is_empty() {
+      every done in pipe_lines[..index] { has_chain(register.items, plant.pipes, done.links) }
+    }
+
+    pipes = register.pipes_along(each.links) catch bad {
+      problems.push(Problem { line: each.line, message: bad.message })
+      continue
+    }
+
+    spec before = plant.pipes
+    for at, pipe in pipes {
+      invariant plant.items == register.items and plant.pipes == before + pipes[..at]
+
+      plant.connect(pipe)
+    }
+
+    prove every done in pipe_lines[..index] {
+      if has_chain(register.items, before, done.links) {
+        has_chain(register.items, plant.pipes, done.links)
+      }
+    } by {
+      more_pipes_keep_a_chain(register.items, before, plant.pipes, done.links)
+    }
+
+    proof more_pipes_keep_a_chain(register.items, pipes, plant.pipes, each.links)
+  }
+
+  refuse_if_any(problems)
+  plant
+}
+
 fn refuse_if_any(problems: [Problem]) {
   if not problems.is_empty() { fail Refused { problems } }
 }
 
 fn parse_line(line: Str) -> Statement {
+  claim if succeeds {
+    match result {
+      :nothing => line.trim().size == 0 or line.trim()[0] == '#'
+      :item(item) =>
+        item.kind.word == first_word(line).0 and is_as_written(item, first_word(line).1)
+      :pipes(links) =>
+        first_word(line).0 == "pipe" and links == first_word(line).1.bytes.word_list()
+    }
+  }
+
   // This covers comments too, since a stray carriage return could hide a statement in one.
   if line.chars.any(char => char != '\t' and char.is_unsafe_to_print()) {
     fail BadLine { message: "this line has a control character" }
@@ -92,6 +163,8 @@ fn first_word(text: Str) -> (Str, Str) {
 // Reads what follows the kind, as in `V-7 closed leaking "Cooler bypass"`. The description has to
 // be in quotes, so that a misspelled "leaking" can't pass for a part of it.
 fn parse_item(kind: Kind, text: Str) -> Item {
+  claim if succeeds { result.kind == kind and is_as_written(result, text) }
+
   (tag, rest) = first_word(text)
   if tag.is_empty() or tag.starts_with(`"`) or tag.contains("->") {
     fail BadLine { message: "expected a tag after {kind.word}" }
@@ -161,6 +234,8 @@ fn Register.id_of(self, tag: Str) -> Id {
 
 // Reads the words of a chain such as `A -> B <-> C`.
 fn Register.pipes_along(self, links: [Text]) -> List<Pipe> {
+  claim if succeeds { has_chain(@items, result, links) }
+
   is_chain = links.size >= 3 and links.size % 2 == 1
   if not is_chain {
     fail BadLine { message: "expected tags with -> or <-> between them, as in pipe P-1 -> V-2" }
@@ -168,6 +243,10 @@ fn Register.pipes_along(self, links: [Text]) -> List<Pipe> {
 
   var pipes = List<Pipe>()
   for at in 1..links.size by 2 {
+    invariant every done in 1..at by 2 {
+      has_link(@items, pipes, links[done - 1], links[done], links[done + 1])
+    }
+
     arrow = links[at]
     if arrow != "->" and arrow != "<->" {
       fail BadLine { message: "expected -> or <->, and not {arrow}" }
@@ -182,4 +261,53 @@ fn Register.pipes_along(self, links: [Text]) -> List<Pipe> {
   }
 
   pipes
+}
+
+// The item has the tag that follows its kind, and just the states that come before any description.
+spec fn is_as_written(item: Item, after_kind: Str) -> Bool {
+  (tag, rest) = first_word(after_kind)
+  states = rest.bytes.cut('"').0.word_list()
+  item.tag == tag
+    and item.is_leaking == states.has("leaking")
+    and item.is_closed == states.has("closed")
+}
+
+spec fn is_recorded(plant: Plant, statement: Statement) -> Bool {
+  match statement {
+    :nothing => true
+    :item(item) => plant.items.has(item)
+    :pipes(links) => has_chain(plant.items, plant.pipes, links)
+  }
+}
+
+spec fn is_kept(items: [Item], pipe_lines: [PipeLine], statement: Statement) -> Bool {
+  match statement {
+    :nothing => true
+    :item(item) => items.has(item)
+    :pipes(links) => any each in pipe_lines { each.links == links }
+  }
+}
+
+// Every second word is an arrow, and each arrow has its pipe.
+spec fn has_chain(items: [Item], pipes: [Pipe], links: [Text]) -> Bool {
+  links.size >= 3 and links.size % 2 == 1 and every at in 1..links.size by 2 {
+    has_link(items, pipes, links[at - 1], links[at], links[at + 1])
+  }
+}
+
+spec fn has_link(items: [Item], pipes: [Pipe], from: Str, arrow: Str, to: Str) -> Bool {
+  any pipe in pipes {
+    is_named(items, pipe.from, from)
+      and is_named(items, pipe.to, to)
+      and arrow == if pipe.is_two_way { "<->" } else { "->" }
+  }
+}
+
+spec fn is_named(items: [Item], id: Id, tag: Str) -> Bool {
+  id < items.size and unicode.name_key(items[id].tag) == unicode.name_key(tag)
+}
+
+proof fn more_pipes_keep_a_chain(items: [Item], fewer: [Pipe], more: [Pipe], links: [Text]) {
+  require has_chain(items, fewer, links), every pipe in fewer { more.has(pipe) }
+  claim has_chain(items, more, links)
 }
