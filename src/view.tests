@@ -1,7 +1,10 @@
 // A Session runs the view with no terminal.
+import random
 import ./draft
+import ./isolation { Job }
+import ./plant { Id, Plant }
 import ./plant_file
-import ./samples { feed_unit }
+import ./samples { feed_unit, id_of, pick, random_valid_plant }
 
 const down = "\x1b[B"
 const end = "\x1b[F"
@@ -157,37 +160,149 @@ fn ticked(page: Str) -> Text {
     .join(" ")
 }
 
-test "after any keys, the draft and the screen list the same valves and drains" (
-  choices: List<u8>,
-) {
-  keys: List<Str> = [
-    "\r",
-    "\r",
-    down,
-    down,
-    home,
-    end,
-    "u",
-    escape,
-    "p",
-    "/p101a\r",
-    "/e120\r",
-    "/v1",
-  ]
-  var desk = Desk((100, 60))
-  for choice in choices {
-    frame = desk.press(keys[choice % keys.size])
+// The label that the screen gives to what's under each of the draft's headings.
+table label_under(heading: Str) -> Str {
+  "Valves to close"                         => "CLOSE"
+  "Leaking valves inside the boundary"      => "LEAKING"
+  "Drains inside the boundary"              => "DRAIN"
+  "Also inside the boundary"                => "INSIDE"
+  "Would lose its supply"                   => "NO SUPPLY"
+  "Would still be fed, but with no way out" => "NO WAY OUT"
+  else                                      => "(not a heading)"
+}
+
+// Each item's line in the draft, as the screen should show it. This checks the headings' counts.
+fn rows_in_draft(page: Str) -> List<Text> {
+  var rows = List<Text>()
+  for paragraph in page.split_text("\n\n") {
+    lines = paragraph.lines()
+    entries = lines.filter(line => line.starts_with("  [ ]") or line.starts_with("     "))
+    if entries.is_empty() { continue }
+
+    expect lines[0].ends_with(" ({entries.size})")
+    label = label_under(lines[0].trim_suffix(" ({entries.size})"))
+    for entry in entries { rows.push("{label} {entry[5..].words().list().join(" ")}") }
+  }
+
+  rows
+}
+
+// The rows of the list, without the verdict above them or the route and the notice below.
+fn rows_on_screen(frame: tui.Frame) -> List<Text> {
+  rows_of(frame).filter(row => Role.all.any(role => row.starts_with("{role.label} ")))
+}
+
+fn rows_due(plant: Plant, report: Report) -> List<Text> {
+  report.rows.map(row => {
+    item = plant.items[row.item]
+    "{row.role.label} {item.tag} {item.description} {report.note(plant, row)}".words()
+      .list()
+      .join(" ")
+  })
+}
+
+fn verdict_for(rows: [Text]) -> Text {
+  valves = rows.count(row => row.starts_with("CLOSE ")).with_noun("valve", "valves")
+  drains = rows.count(row => row.starts_with("DRAIN ")).with_noun("drain", "drains")
+  losses = match rows.count(row => row.starts_with("NO ")) {
+    0 => "Nothing outside loses"
+    1 => "1 item outside loses"
+    count => "{count} items outside lose"
+  }
+
+  "Enclosed by {valves}, with {drains} inside. {losses} flow."
+}
+
+// The item whose row is highlighted.
+fn highlighted_item(plant: Plant, frame: tui.Frame) -> Id? {
+  row = selection(frame)
+  role = try Role.all.first_where(each => row.starts_with("{each.label} "))
+  id_of(plant, row[role.label.size + 1..].cut(' ').0)
+}
+
+// After each press, the screen and the draft have to match each other, and a new report for the
+// marks that an operator who watched the screen would have made.
+fn expect_agreement(plant: Plant, presses: [Text]) {
+  var desk = Desk { app: App(plant), session: ui.Session.new((110, 50)) }
+  var frame = desk.press(""), marked_leaks = Set<Id>()
+  for keys in presses {
+    if desk.app.report is some(shown) and highlighted_item(plant, frame) is some(id) {
+      can_mark = plant.items[id].kind is :valve and not plant.items[id].is_leaking
+      if keys == "\r" and can_mark and id != shown.job.target { marked_leaks.add(id) }
+      if keys == "u" { _ = marked_leaks.swap_remove(id) }
+    }
+
+    frame = desk.press(keys)
     report = desk.app.report else continue
     page = draft.text(desk.app.plant, report, "", Moment.epoch())
     if desk.app.printing is :asking {
       expect page is not none
-      _ = desk.press(escape)
-      continue
+      frame = desk.press(escape)
     }
 
+    rows = rows_on_screen(frame)
+    title = plant.items[report.job.target].title()
+    expect rows == rows_due(plant, Report(plant, Job { target: report.job.target, marked_leaks }))
+    expect frame.text().lines()[0].contains(title)
     expect (page is none) == frame.text().contains("NO BOUNDARY")
     expect ticked(page else "") == "{listed(frame, "CLOSE")} {listed(frame, "DRAIN")}".trim()
+    if page is some(printed) {
+      expect rows_in_draft(printed) == rows and printed.contains("To isolate:  {title}\n")
+      expect rows_of(frame)[0] == verdict_for(rows)
+
+      has_no_drain = listed(frame, "DRAIN").is_empty()
+      expect printed.contains(no_drain_warning) == has_no_drain
+      expect frame.text().contains(no_drain_warning) == has_no_drain
+    }
   }
+}
+
+const list_keys: List<Text> = ["\r", "\r", down, down, home, end, "u", escape, "p"]
+
+test "after any keys, the draft says all that the screen says" (choices: List<u8>) {
+  set_time_limit(120s)
+  keys = list_keys + ["/p101a\r", "/e120\r", "/v1"]
+  expect_agreement(feed_unit(), choices.map(choice => keys[choice % keys.size]))
+}
+
+test "it does so for any plant" (seed: u64) {
+  set_time_limit(120s)
+  var rng = random.new(seed)
+  plant = random_valid_plant(edit rng)
+  var presses = List<Text>()
+  for _ in 0..3 {
+    presses.push("/{pick(edit rng, plant.items).tag}\r")
+    for _ in 0..4 { presses.push(pick(edit rng, list_keys)) }
+  }
+
+  expect_agreement(plant, presses)
+}
+
+test "it does so for each item of the sample, with and without a leak" {
+  plant = feed_unit()
+  for item in plant.items { expect_agreement(plant, ["{item.tag}\r", "\r", "u"]) }
+}
+
+test "on a short screen, the arrows reach every row" {
+  var desk = Desk((110, 12))
+  var seen: List<Text> = [selection(desk.press("p101a\r\r{home}"))]
+  report = desk.app.report else panic("the pump is open")
+  for _ in 1..report.rows.size { seen.push(selection(desk.press(down))) }
+  expect seen.size == 16 and seen == rows_due(desk.app.plant, report)
+}
+
+test "a sound valve that's inside is shown as a trap for pressure, and not as one to close" {
+  file = """
+    source S
+    valve IN
+    junction J
+    equipment P
+    valve RECYCLE
+    pipe S -> IN -> J -> P -> RECYCLE -> J
+    """
+  var desk = Desk { app: App(plant_file.parse(file)), session: ui.Session.new((80, 24)) }
+  expect rows_on_screen(desk.press("p\r"))
+    == ["CLOSE IN between S and J", "INSIDE RECYCLE can trap pressure if closed"]
 }
 
 test "the route to the selected row is shown" {
