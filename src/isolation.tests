@@ -95,3 +95,49 @@ test "the section is the smallest that sound valves enclose" (seed: u64) {
     expect section.inside.sorted() == wet.union(wet_side.difference(dry_side)).keys().sorted()
   }
 }
+
+// The fewest pipes from the target to each item, along paths that go through no valve that holds.
+fn model_distances(plant: Plant, target: Id, holds: [Id]) -> Map<Id, Int> {
+  var distances = Map.of_pairs([(target, 0)])
+  for distance in 0..plant.items.size {
+    for pipe in plant.pipes {
+      for (near, far) in [(pipe.from, pipe.to), (pipe.to, pipe.from)] {
+        if distances.get(near) == distance and not holds.has(near) and not distances.has(far) {
+          distances[far] = distance + 1
+        }
+      }
+    }
+  }
+
+  distances
+}
+
+test "an open path is a shortest one, and so is the route to each item" (seed: u64) {
+  var rng = random.new(seed)
+  plant = random_plant(edit rng)
+  for target in plant.ids() {
+    holds = plant.ids().filter(id => {
+      plant.items[id].kind is :valve and not plant.items[id].is_leaking and id != target
+    })
+
+    distances = model_distances(plant, target, holds)
+    match isolate(plant, Job { target }) {
+      :open(path) => {
+        live = plant.ids().filter(id => plant.items[id].kind is :source | :outlet)
+        expect live.filter_map(id => distances.get(id)).min() == path.size - 1
+      }
+      :enclosed(section) => for id in plant.ids() {
+        route = section.route_to(id) else {
+          expect not distances.has(id)
+          continue
+        }
+
+        expect route.first() == target and route.last() == id
+        expect distances.get(id) == route.size - 1
+        for at in 1..route.size {
+          expect plant.neighbors[route[at - 1]].has(route[at]) and not holds.has(route[at - 1])
+        }
+      }
+    }
+  }
+}

@@ -2,6 +2,8 @@
 import sockets { FakeSignals }
 import system { FakeDisk, FakeEnv, FakeLog, FakeStdin, FakeStdout }
 import unix { FakeStderr, FakeTerminal }
+import ./isolation { Job }
+import ./report { Report }
 import ./samples
 
 fn disk_with_plant() -> FakeDisk {
@@ -65,6 +67,31 @@ test "the draft is printed for the boundary that was on the screen" {
   expect main() == 0 and Terminal.mode is :normal
   expect Stdout.out.contains("Valves to close (5)")
     and Stdout.out.contains("[ ]  V-100  Tank outlet")
+}
+
+test "the whole draft is printed, with every mark, whatever is typed after the yes" {
+  run_as_written()
+  Terminal.has_piped_output = true
+  Stdin.after(1s, "an104\r\r/p101a\r\rpy{each("", "u", "\r", "/r130\r")}")
+  expect main() == 0
+
+  plant = samples.feed_unit()
+  marked_leaks = Set.of(["V-104", "V-101"].map(tag => samples.id_of(plant, tag)))
+  report = Report(plant, Job { target: samples.id_of(plant, "P-101A"), marked_leaks })
+  expect draft.text(plant, report, "unit.plant", Clock.now()) is some(page)
+    and Stdout.out.ends_with(page)
+}
+
+test "a leak that could pass for a description stops the program before any valve is listed" {
+  run_as_written()
+  file = samples.feed_unit_file.replace(`"Pump A suction"`, `"2" leaking "Suction"`)
+  Fs.files["unit.plant"] = copy file.bytes
+  expect main() == 1 and Stdout.out.is_empty() and Stderr.bytes.starts_with("unit.plant:10: ")
+}
+
+test "a wrong command line exits with 2" {
+  Env.arguments = []
+  expect main() == 2 and Stdout.out.is_empty()
 }
 
 test "no draft is printed without a boundary, or without a yes" {
