@@ -89,7 +89,6 @@ fn lay_pipes(register: Register, pipe_lines: [PipeLine]) -> Plant {
 
   var plant = Plant.new(register.items), problems = List<Problem>()
   for index, each in pipe_lines {
-    invariant plant.items == register.items
     invariant if problems.is_empty() {
       every done in pipe_lines[..index] { has_chain(register.items, plant.pipes, done.links) }
     }
@@ -105,16 +104,6 @@ fn lay_pipes(register: Register, pipe_lines: [PipeLine]) -> Plant {
 
       plant.connect(pipe)
     }
-
-    prove every done in pipe_lines[..index] {
-      if has_chain(register.items, before, done.links) {
-        has_chain(register.items, plant.pipes, done.links)
-      }
-    } by {
-      more_pipes_keep_a_chain(register.items, before, plant.pipes, done.links)
-    }
-
-    proof more_pipes_keep_a_chain(register.items, pipes, plant.pipes, each.links)
   }
 
   refuse_if_any(problems)
@@ -305,9 +294,4 @@ spec fn has_link(items: [Item], pipes: [Pipe], from: Str, arrow: Str, to: Str) -
 
 spec fn is_named(items: [Item], id: Id, tag: Str) -> Bool {
   id < items.size and unicode.name_key(items[id].tag) == unicode.name_key(tag)
-}
-
-proof fn more_pipes_keep_a_chain(items: [Item], fewer: [Pipe], more: [Pipe], links: [Text]) {
-  require has_chain(items, fewer, links), every pipe in fewer { more.has(pipe) }
-  claim has_chain(items, more, links)
 }

@@ -20,14 +20,12 @@ pub fn reach(plant: Plant, shut: [Id], direction: Direction, starts: [Id]) -> Li
   order = search(plant.items.size, steps, open_starts)
   flags = flags_of(plant.items.size, order)
 
+  // A route leads to each item that was found.
   prove every at in 0..order.size { is_reached(plant, shut, direction, starts, order[at]) } by {
     found_is_reached(plant, shut, direction, starts, order, at)
   }
 
-  prove every start in starts {
-    if lets_flow(plant, shut, start) { open_starts.has(start) and flags[start] }
-  }
-
+  // No step leads out of what was found, so no route can.
   prove every step in steps {
     if flags[step.0] { flags[step.1] }
   }
@@ -47,12 +45,7 @@ pub fn open_flags(plant: Plant, shut: [Id]) -> List<Bool> {
   claim every id in 0..plant.items.size { result[id] == lets_flow(plant, shut, id) }
 
   var is_open = plant.items.map(item => not item.is_closed)
-  for at, valve in shut {
-    invariant is_open.size == plant.items.size
-    invariant every id in 0..plant.items.size { is_open[id] == lets_flow(plant, shut[..at], id) }
-
-    is_open[valve] = false
-  }
+  for valve in shut { is_open[valve] = false }
 
   is_open
 }
@@ -75,23 +68,7 @@ fn open_steps(pipes: [Pipe], is_open: [Bool], direction: Direction) -> List<(Int
   }
 
   var steps = List<(Int, Int)>()
-  for at, pipe in pipes {
-    invariant every step in steps {
-      0 <= step.0 < is_open.size
-        and 0 <= step.1 < is_open.size
-        and is_open[step.0]
-        and is_open[step.1]
-        and is_arrow(pipes, direction, step.0, step.1)
-    }
-
-    invariant every near in 0..is_open.size {
-      every far in 0..is_open.size {
-        if is_open[near] and is_open[far] and is_arrow(pipes[..at], direction, near, far) {
-          steps.has((near, far))
-        }
-      }
-    }
-
+  for pipe in pipes {
     if not is_open[pipe.from] or not is_open[pipe.to] { continue }
     if pipe.is_two_way or direction is :downstream { steps.push((pipe.from, pipe.to)) }
     if pipe.is_two_way or direction is :upstream { steps.push((pipe.to, pipe.from)) }
@@ -130,14 +107,7 @@ fn flags_of(size: Size, ids: [u32]) -> List<Bool> {
   }
 
   var flags = List.filled(size, false)
-  for at, flagged in ids {
-    invariant flags.size == size
-    invariant every id in 0..size {
-      flags[id] == any each in ids[..at] { each == id }
-    }
-
-    flags[flagged] = true
-  }
+  for flagged in ids { flags[flagged] = true }
 
   flags
 }

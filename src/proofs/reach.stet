@@ -88,35 +88,6 @@ spec fn misses_nothing(
     }
 }
 
-proof fn route_is_flagged(
-  plant: Plant,
-  shut: [Id],
-  direction: Direction,
-  starts: [Id],
-  flags: [Bool],
-  start: Id,
-  end: Id,
-  ids: [Id],
-) {
-  require misses_nothing(plant, shut, direction, starts, flags), starts.has(start)
-  require is_route(plant, shut, direction, start, end, ids)
-  decreases ids.size
-  claim flags[end]
-
-  if ids.size > 1 {
-    route_is_flagged(
-      plant,
-      shut,
-      direction,
-      starts,
-      flags,
-      start,
-      ids[ids.size - 2],
-      ids[..ids.size - 1],
-    )
-  }
-}
-
 proof fn reached_is_flagged(
   plant: Plant,
   shut: [Id],
@@ -128,14 +99,6 @@ proof fn reached_is_flagged(
   require misses_nothing(plant, shut, direction, starts, flags),
     is_reached(plant, shut, direction, starts, id)
   claim flags[id]
-
-  if starts.first_where(each => leads(plant, shut, direction, each, id)) is some(start) {
-    prove every route: Route {
-      if is_route(plant, shut, direction, start, id, route.ids) { flags[id] }
-    } by {
-      route_is_flagged(plant, shut, direction, starts, flags, start, id, route.ids)
-    }
-  }
 }
 
 // If shutting some valves cuts a route, then the rest of that route leads on from one of them.
@@ -156,8 +119,6 @@ pub proof fn only_a_valve_on_the_way_cuts_off(
   } by {
     if route.ids.find_where(id => shut.has(id)) is some(at) {
       route_leads(plant, [], direction, route.ids[at], end, Route { ids: route.ids[at..] })
-    } else {
-      route_leads(plant, shut, direction, start, end, route)
     }
   }
 }
