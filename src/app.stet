@@ -95,6 +95,7 @@ pub fn App.selected_mark(self) -> Id? {
 }
 
 pub fn App.unmark_selection(edit self) {
+  claim if (old self).selection() is some(row) { not @marked_leaks.has(row.item) }
   claim every valve in old @marked_leaks {
     @marked_leaks.has(valve) or (old self).selection()?.item == valve
   }

@@ -39,6 +39,8 @@ pub fn losses(plant: Plant, section: Section) -> Losses {
 
   inside = Set.of(section.inside)
   others = plant.ids().filter(id => not plant.items[id].kind.is_fitting and not inside.has(id))
+
+  // Each list and each set of flags means what the rules below say.
   prove every id in 0..plant.items.size { sources.has(id) == (plant.items[id].kind is :source) }
   prove every id in 0..plant.items.size {
     destinations.has(id) == (plant.items[id].kind is :source | :outlet | :consumer)
