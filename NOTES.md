@@ -12,6 +12,10 @@ SPEC.md is a short brief. These are the readings that the program follows.
   cut off from every source, and what is still fed but is left with no way out.
 - **Where does a draft print?** To standard output, as the program ends, so that it can be sent to a
   file or a printer.
+- **Should a description that mentions a leak count as one?** It doesn't: `valve V1 "Suction, leaking"`
+  is a sound valve, since a description may as well say "was leaking". But a line is refused if a quote
+  leaves it unclear where the description ends, as in `"2" leaking "Suction"`. That also refuses some
+  harmless ones, such as `"Pump "A" suction"`.
 
 ## Rules that must always hold
 1. Every recorded pipe path into the enclosed section crosses a valve on my list. That includes
