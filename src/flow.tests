@@ -106,6 +106,71 @@ test "a valve that's normally closed supplies nothing, even if it leaks" {
   expect lost_for(plant, "P") == ("C", "")
 }
 
+test "the two-way pipe that feeds a pump isn't also its way out" {
+  plant = plant_file.parse("""
+    source TANK
+    equipment P1
+    equipment P2
+    one-way N1
+    one-way N2
+    junction J
+    valve V
+    consumer BOILER
+    pipe TANK <-> P1 -> N1 -> J -> V -> BOILER
+    pipe TANK <-> P2 -> N2 -> J
+    """)
+  expect lost_for(plant, "BOILER") == ("", "P1 P2")
+}
+
+test "nor is it for a pump that only fills a vessel" {
+  plant = plant_file.parse("""
+    source TANK
+    equipment P
+    valve V
+    equipment VESSEL
+    pipe TANK <-> P -> V -> VESSEL
+    """)
+  expect lost_for(plant, "VESSEL") == ("", "P")
+}
+
+test "a pump in a loop off a header is dead-headed, unless another branch stays open" {
+  side_loop = """
+    source S
+    junction J
+    outlet O
+    equipment P
+    valve IN
+    equipment FILTER
+    valve OUT
+    pipe S -> J -> O
+    pipe J <-> P -> IN -> FILTER -> OUT -> J
+    """
+  expect lost_for(plant_file.parse(side_loop), "FILTER") == ("", "P")
+
+  with_spare = side_loop + "\nequipment SPARE\npipe P -> SPARE -> J"
+  expect lost_for(plant_file.parse(with_spare), "FILTER") == ("", "")
+}
+
+test "coolers that could only be fed backward, from where they discharge, lose their flow" {
+  plant = plant_file.parse("""
+    source S
+    valve IN
+    equipment P
+    valve OUT
+    junction J
+    equipment E1
+    equipment E2
+    junction K1
+    junction K2
+    outlet O
+    pipe S -> IN -> P -> OUT -> J
+    pipe J -> E1 <-> K1
+    pipe J -> E2 <-> K2
+    pipe S -> K1 -> K2 -> O
+    """)
+  expect lost_for(plant, "P") == ("", "E1 E2")
+}
+
 // The model: everywhere that flow can get to from one item, by the list of pipes alone.
 fn model_flow(plant: Plant, start: Id, shut: [Id]) -> Set<Id> {
   var wet = Set.of([start])
