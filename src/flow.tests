@@ -1,5 +1,6 @@
 import random
 import ./isolation { Job }
+import ./plant { Pipe }
 import ./plant_file
 import ./samples { feed_unit, id_of, random_plant, random_valid_plant, tags_of }
 
@@ -218,6 +219,66 @@ fn model_is_dead_end(plant: Plant, id: Id, shut: [Id]) -> Bool {
     a.items.all(item => item == id or not b.items.has(item))
       and a.pipes.all(pipe => not b.pipes.has(pipe))
   }))
+}
+
+// The items on each route that begins with `way`, follows the arrows without turning round, and
+// either goes from a source to an exit or comes back to where it began.
+fn model_streams(plant: Plant, way: Way, shut: [Id], exits: [Id]) -> Set<Id> {
+  (start, here) = (way.items[0], way.items[way.items.size - 1])
+  var moving = Set<Id>()
+  if plant.items[start].kind is :source and exits.has(here) { moving.extend(way.items) }
+  for index, pipe in plant.pipes {
+    can_enter = pipe.from == here or (pipe.is_two_way and pipe.to == here)
+    next = if pipe.from == here { pipe.to } else { pipe.from }
+    if not can_enter or way.pipes.has(index) or shut.has(next) { continue }
+    if next == start { moving.extend(way.items) }
+    if way.items.has(next) { continue }
+
+    longer = Way { items: way.items + [next], pipes: way.pipes + [index] }
+    moving.add_all(model_streams(plant, longer, shut, exits))
+  }
+
+  moving
+}
+
+// The items that are fed, and that flow could pass through. It may also leave by `more_exits`.
+fn model_moving(plant: Plant, shut: [Id], more_exits: [Id]) -> Set<Id> {
+  exits = plant.ids().filter(id => plant.items[id].kind is :source | :outlet | :consumer)
+  var moving = Set<Id>()
+  for start in plant.ids() {
+    if shut.has(start) or not model_is_fed(plant, start, shut) { continue }
+    moving.add_all(model_streams(plant, Way { items: [start] }, shut, exits + more_exits))
+  }
+
+  moving
+}
+
+// It's where two-way pipes meet arrows that a way in is most easily taken for a way out.
+fn random_mixed_plant(edit rng: random.Rng) -> Plant {
+  drawn = if rng.below(4) == 0 { random_plant(edit rng) } else { random_valid_plant(edit rng) }
+  var plant = Plant.new(drawn.items)
+  for pipe in drawn.pipes {
+    plant.connect(Pipe { ..pipe, is_two_way: rng.below(2) == 0 })
+  }
+
+  plant
+}
+
+test "whatever flow could pass through before, and couldn't after, is listed" (seed: u64) {
+  var rng = random.new(seed)
+  plant = random_mixed_plant(edit rng)
+  now = plant.ids().filter(id => plant.items[id].is_closed)
+  for target in plant.ids() {
+    :enclosed(section) = isolation.isolate(plant, Job { target }) else continue
+    lost = losses(plant, section)
+    moving_after = model_moving(plant, now + section.boundary, [])
+    for id in model_moving(plant, now, section.boundary).difference(moving_after) {
+      is_served = plant.items[id].kind is :equipment | :consumer | :outlet
+      if is_served and not section.inside.has(id) {
+        expect lost.unsupplied.has(id) or lost.dead_headed.has(id)
+      }
+    }
+  }
 }
 
 test "the losses match a plain model, and nothing stops flowing unreported" (seed: u64) {
