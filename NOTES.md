@@ -38,7 +38,8 @@ SPEC.md is a short brief. These are the readings that the program follows.
 - A valve that's normally closed supplies nothing, even if it leaks.
 - Equipment, consumers and outlets are listed as losing flow. Valves, drains and junctions aren't.
 - An item has "no way out" if it fed a boundary valve and its arrows would no longer lead to an
-  outlet, a consumer or back to a source, or if it would be left in a new dead end.
+  outlet, a consumer or back to a source, or if it would be left in a new dead end. So has one that
+  flow could no longer pass through, since the two-way pipe that feeds it isn't also its way out.
 - Flow is judged by connections alone, with no pressures or rates. A small take-off counts as a way
   out, and an item on two-way pipes between two sources counts as flowing.
 - Tags that differ only in case are the same tag. The search also ignores spaces and `-_./` in them.

@@ -1,6 +1,6 @@
 // What else would lose its flow if a set of valves were closed. Unlike isolation, this follows the
 // arrows, and stops at valves that are normally closed.
-import graph { Graph }
+import graph { Dominators, Graph }
 import ./isolation { Section }
 import ./plant { Id, Plant }
 import ./reach { is_reached, leads, only_a_valve_on_the_way_cuts_off, open_flags, reach }
@@ -37,6 +37,11 @@ pub fn losses(plant: Plant, section: Section) -> Losses {
   was_on_through_route = through_routes(plant, [])
   is_on_through_route = through_routes(plant, section.boundary)
 
+  // That ignores the arrows, so also ask whether flow could still pass. Until the boundary is
+  // closed, whatever gets to it counts as flow, even if it only fills a vessel.
+  could_pass = can_pass(plant, is_fed_now, [], destinations + section.boundary)
+  can_pass_after = can_pass(plant, is_fed_after, section.boundary, destinations)
+
   inside = Set.of(section.inside)
   others = plant.ids().filter(id => not plant.items[id].kind.is_fitting and not inside.has(id))
 
@@ -67,34 +72,66 @@ pub fn losses(plant: Plant, section: Section) -> Losses {
     dead_headed: others.filter(id => {
       is_blocked = leads_to_boundary[id] and not has_way_out_after[id]
       is_new_dead_end = was_on_through_route[id] and not is_on_through_route[id]
-      is_fed_after[id] and (is_blocked or is_new_dead_end)
+      is_stopped = could_pass[id] and not can_pass_after[id]
+      is_fed_after[id] and (is_blocked or is_new_dead_end or is_stopped)
     }),
   }
 }
 
 // Flags the sources, outlets and consumers, and each item that has two separate ways to get to
 // them, whatever the arrows say. The rest are in dead ends, which nothing can flow through.
-//
-// The graph has a node for each item, then one for each pipe, and then a root that stands for all
-// of those ends together. An item has two separate ways if no node lies on all of its paths.
 fn through_routes(plant: Plant, shut: [Id]) -> List<Bool> {
-  is_open = open_flags(plant, shut)
-  root = plant.items.size + plant.pipes.size
+  is_end = plant.items.map(item => item.kind.takes_flow)
+  choke_points = choke_points_of(plant, open_flags(plant, shut), is_end)
+  plant.ids().map(id => is_end[id] or choke_points.immediate_dominator(id) == root_node(plant))
+}
+
+// Flags the exits, and each item that flow can enter by one pipe and leave by another, either on
+// its way from a source to an exit or round a loop.
+//
+// Take just the items that are fed and that lead to an exit, and join the exits back to the
+// sources. The arrows then lead from each of those items to every other. In such a network, a pipe
+// is on a circuit that keeps to the arrows unless it's the only link between two parts (Boesch and
+// Tindell, 1980).
+fn can_pass(plant: Plant, is_fed: [Bool], shut: [Id], exits: [Id]) -> List<Bool> {
+  leads_to_exit = reach(plant, shut, :upstream, exits)
+  is_used = plant.ids().map(id => is_fed[id] and leads_to_exit[id])
+  var is_exit = List.filled(plant.items.size, false)
+  for exit in exits { is_exit[exit] = true }
+
+  choke_points = choke_points_of(plant, is_used, is_exit)
+  var passes = copy is_exit
+  for index, pipe in plant.pipes {
+    ends = [pipe.from, pipe.to]
+    is_only_link = ends.any(end => choke_points.immediate_dominator(end) == pipe_node(plant, index))
+    if ends.all(end => is_used[end]) and not is_only_link {
+      for end in ends { passes[end] = true }
+    }
+  }
+
+  passes
+}
+
+// Finds what lies on every path from each open item to the ends, whatever the arrows say. The graph
+// has a node for each item, then one for each pipe, and then a root that stands for all the ends.
+fn choke_points_of(plant: Plant, is_open: [Bool], is_end: [Bool]) -> Dominators {
+  root = root_node(plant)
   var links = List.filled(root + 1, List<Int>())
   for index, pipe in plant.pipes {
     for end in [pipe.from, pipe.to] {
       if not is_open[end] { continue }
-      item_node = if plant.items[end].kind.takes_flow { root } else { end }
-      pipe_node = plant.items.size + index
-      links[item_node].push(pipe_node)
-      links[pipe_node].push(item_node)
+      item_node = if is_end[end] { root } else { end }
+      links[item_node].push(pipe_node(plant, index))
+      links[pipe_node(plant, index)].push(item_node)
     }
   }
 
-  dominators = Graph.of_lists(links).dominators(root)
-  plant.ids()
-    .map(id => plant.items[id].kind.takes_flow or dominators.immediate_dominator(id) == root)
+  Graph.of_lists(links).dominators(root)
 }
+
+fn pipe_node(plant: Plant, index: Size) -> Size { plant.items.size + index }
+
+fn root_node(plant: Plant) -> Size { plant.items.size + plant.pipes.size }
 
 // The rules below are written from the brief, and share no helper with the code above. Each is
 // about the plant in normal running, but with the valves in `shut` closed as well.

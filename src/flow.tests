@@ -293,12 +293,18 @@ test "they do so too once leaks have pushed the boundary outward" (seed: u64) {
   expect_model_losses(plant, Set.of(marked_leaks))
 }
 
+test "and where many pipes are two-way" (seed: u64) {
+  var rng = random.new(seed)
+  expect_model_losses(random_mixed_plant(edit rng), Set())
+}
+
 fn expect_model_losses(plant: Plant, marked_leaks: Set<Id>) {
   now = plant.ids().filter(id => plant.items[id].is_closed)
   for target in plant.ids() {
     :enclosed(section) = isolation.isolate(plant, Job { target, marked_leaks }) else continue
     after = now + section.boundary
     lost = losses(plant, section)
+    stopped = model_moving(plant, now, section.boundary).difference(model_moving(plant, after, []))
     for id, item in plant.items {
       is_unsupplied = lost.unsupplied.has(id)
       is_dead_headed = lost.dead_headed.has(id)
@@ -314,7 +320,8 @@ fn expect_model_losses(plant: Plant, marked_leaks: Set<Id>) {
       is_new_dead_end =
         model_is_dead_end(plant, id, after) and not model_is_dead_end(plant, id, now)
       expect is_dead_headed
-        == (is_fed_after and ((feeds_boundary and is_blocked) or is_new_dead_end))
+        == (is_fed_after
+          and ((feeds_boundary and is_blocked) or is_new_dead_end or stopped.has(id)))
 
       flows_now = model_is_fed(plant, id, now) and model_has_way_out(plant, id, now)
       if flows_now and (is_blocked or not is_fed_after) { expect is_unsupplied or is_dead_headed }
