@@ -146,6 +146,12 @@ test "a tag that's typed on the wrong screen doesn't end the program" {
   expect desk.press(escape).text() == before
 }
 
+test "a word that's typed on the wrong screen isn't taken for a yes to printing" {
+  var desk = Desk()
+  _ = desk.press("p101a\r\r{each("supply", "spray", "pump bypass")}")
+  expect desk.app.printing is not :confirmed and not desk.session.has_quit()
+}
+
 test "with no boundary, p says why it doesn't print" {
   var desk = Desk()
   expect desk.press("r130\rpy").text().contains("no draft can be printed")
