@@ -152,6 +152,15 @@ test "a word that's typed on the wrong screen isn't taken for a yes to printing"
   expect desk.app.printing is not :confirmed and not desk.session.has_quit()
 }
 
+test "whatever is typed, a draft is printed just if the question's first answer is y" {
+  set_time_limit(120s)
+  first = Char(u8(each(32..127)))
+  var desk = Desk()
+  _ = desk.press("p101a\rp{first}{each("y", "p\ry")}")
+  expect (desk.app.printing is :confirmed) == (first == 'y')
+  expect desk.session.has_quit() == (first == 'y')
+}
+
 test "with no boundary, p says why it doesn't print" {
   var desk = Desk()
   expect desk.press("r130\rpy").text().contains("no draft can be printed")
