@@ -6,8 +6,9 @@ import ./plant { Id, Plant }
 import ./report { Report, Row }
 import ./search { Index }
 
-// Printing ends the program, and p begins many tags, so it has to be confirmed.
-pub type Printing = not_asked | asking | confirmed
+// Printing ends the program, and p is in many tags and words, so it has to be confirmed. Any other
+// answer declines it, so that a y later in the same word can't count.
+pub type Printing = not_asked | asking | declined | confirmed
 
 pub type App {
   pub readonly plant: Frozen<Plant>,

@@ -108,15 +108,26 @@ fn report_screen(edit app: App, report: Report) {
   if ui.is_pressed(:escape, help: "back") { app.go_back() }
   if ui.is_pressed(:char('/'), help: "find") { app.new_search() }
   if ui.is_pressed(:char('q'), help: "quit") { ui.quit() }
-  if app.printing is :asking { print_dialog(edit app, title) }
+  if app.printing is :asking | :declined { print_dialog(edit app, title) }
 }
 
+// This stays open once it's declined, to take the rest of whatever is being typed.
 fn print_dialog(edit app: App, title: Str) {
   ui.dialog("print", "Print the draft?", gap: 1, () => {
-    ui.text("This ends the program, and prints the draft for {title}.")
-    if ui.is_pressed(:char('y'), help: "print") {
-      app.printing = :confirmed
-      ui.quit()
+    if app.printing is :declined {
+      ui.text("The answer wasn't y, so nothing is printed.", style: caution)
+    } else {
+      ui.text("This ends the program, and prints the draft for {title}.")
+      if ui.is_pressed(:char('y'), help: "print") {
+        app.printing = :confirmed
+        ui.quit()
+      }
+
+      ui.on_event(event => {
+        :key(:char(_), :plain) = event else return false
+        app.printing = :declined
+        true
+      })
     }
 
     if ui.is_pressed(:escape, help: "cancel") { app.printing = :not_asked }

@@ -161,6 +161,15 @@ test "whatever is typed, a draft is printed just if the question's first answer 
   expect desk.session.has_quit() == (first == 'y')
 }
 
+test "after a no, Esc goes back, and the draft can be asked for again" {
+  var desk = Desk()
+  before = desk.press("p101a\r").text()
+  expect desk.press("pn").text().contains("nothing is printed")
+  expect desk.press(escape).text() == before
+  _ = desk.press("py")
+  expect desk.app.printing is :confirmed
+}
+
 test "with no boundary, p says why it doesn't print" {
   var desk = Desk()
   expect desk.press("r130\rpy").text().contains("no draft can be printed")
