@@ -28,3 +28,10 @@ test "a blank query lists everything, with the equipment first" {
   expect found(plant, "")
     .starts_with("ST-101A P-101A AN-104 ST-101B P-101B E-120 R-130 TK-100 PH-1 V-100")
 }
+
+test "an accent tells two tags apart, but needn't be typed" {
+  plant = Plant.new(["PÖ-1", "PO-1", "KÄ-2"].map(tag => Item { tag, kind: :equipment }))
+  expect found(plant, "po-1") == "PO-1 PÖ-1"
+  expect found(plant, "pö-1") == "PÖ-1 PO-1"
+  expect found(plant, "ka2") == "KÄ-2"
+}
