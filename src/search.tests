@@ -1,5 +1,7 @@
-import ./plant { Item }
-import ./samples { feed_unit, tags_of }
+import random
+import unicode
+import ./plant { Item, Kind }
+import ./samples { feed_unit, pick, tags_of }
 
 fn found(plant: Plant, query: Str) -> Text { tags_of(plant, Index(plant).find(query)) }
 
@@ -34,4 +36,21 @@ test "an accent tells two tags apart, but needn't be typed" {
   expect found(plant, "po-1") == "PO-1 PÖ-1"
   expect found(plant, "pö-1") == "PÖ-1 PO-1"
   expect found(plant, "ka2") == "KÄ-2"
+}
+
+test "any item is the first match for its own tag, in either case" (seed: u64) {
+  var rng = random.new(seed)
+  pieces: List<Text> = ["P", "O", "Ö", "O\u{308}", "Ø", "É", "E", "Й", "И", "1", "¹", "-", ".", "/"]
+  var items = Map<Text, Item>()
+  for _ in 0..20 {
+    tag = List.filled_by(1 + rng.below(2), _ => pick(edit rng, pieces)).join("")
+    item = Item { tag, kind: pick(edit rng, Kind.all), description: pick(edit rng, pieces) }
+    items[unicode.name_key(tag)] = item  // A plant file can't have two tags with one key.
+  }
+
+  plant = Plant.new(items.values())
+  index = Index(plant)
+  for id, item in plant.items {
+    expect index.find(item.tag).first() == id and index.find(unicode.lower(item.tag)).first() == id
+  }
 }
