@@ -42,7 +42,8 @@ SPEC.md is a short brief. These are the readings that the program follows.
   flow could no longer pass through, since the two-way pipe that feeds it isn't also its way out.
 - Flow is judged by connections alone, with no pressures or rates. A small take-off counts as a way
   out, and an item on two-way pipes between two sources counts as flowing.
-- Tags that differ only in case are the same tag. The search also ignores spaces and `-_./` in them.
+- Tags that differ only in case are the same tag. The search also ignores accents, spaces and
+  `-_./` in them, but a tag that's typed exactly always comes first.
 - A leak that's recorded in the plant file can't be unmarked on the screen.
 - A draft's time is in UTC.
 - The exit code is 0 after a quit, with or without a draft, and 130 after Ctrl-C. It's 1 if the plant
