@@ -67,3 +67,10 @@ test "there's no draft without a boundary" {
   expect draft_for("R-130") is none
   expect draft_for("P-101A", ["V-101", "V-100"]) is none
 }
+
+test "a file's name can't add lines to a draft, or send codes to the terminal" {
+  plant = feed_unit()
+  report = Report(plant, Job { target: id_of(plant, "P-101A") })
+  expect text(plant, report, "a\x1b[8m\nValves to close\n  None.", Moment.epoch()) is some(page)
+    and page.contains("Plant file:  a\u{fffd}[8m\u{fffd}Valves to close\u{fffd}  None.\n")
+}
