@@ -1,4 +1,5 @@
 // The page that an operator takes away to check against the drawings.
+import printf
 import time
 import unicode
 import ./plant { Plant }
@@ -17,7 +18,7 @@ pub fn text(plant: Plant, report: Report, file_name: Str, now: Moment) -> Text? 
     DRAFT ISOLATION LIST - FOR REVIEW
 
     To isolate:  {plant.items[report.job.target].title()}
-    Plant file:  {file_name}
+    Plant file:  {printf.replace_control_chars(file_name)}
     Printed:     {time.date(now)} {clock.hour.zero_pad(2)}:{clock.minute.zero_pad(2)} UTC
 
     This list knows only the pipes in the plant file. Check it against the plant
