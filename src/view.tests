@@ -355,3 +355,8 @@ test "a long description wraps, so that its last words aren't lost" {
   var desk = Desk { app: App(plant_file.parse(file)), session: ui.Session.new((80, 24)) }
   expect desk.press("p\r").text().contains("ladder")
 }
+
+test "a note can still be read on a narrow screen" {
+  var desk = Desk((50, 24))
+  expect desk.press("p101a\r{down}").text().contains("normally")
+}
