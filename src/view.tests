@@ -360,3 +360,19 @@ test "a note can still be read on a narrow screen" {
   var desk = Desk((50, 24))
   expect desk.press("p101a\r{down}").text().contains("normally")
 }
+
+test "a row keeps its words whole at any width that has room beside its tag" {
+  width = each(50..=130)
+  tag = "V".repeat(each(1, min(width - 40, 40)))
+  file = """
+    source S
+    valve {tag} closed "Suction block valve, up on the north platform, behind the ladder"
+    equipment P
+    pipe S -> {tag} -> P
+    """
+  var desk = Desk { app: App(plant_file.parse(file)), session: ui.Session.new((width, 24)) }
+  words = selection(desk.press("p\r")).words().map(word => Text(word))
+  for word in ["CLOSE", tag[..], "Suction", "platform,", "ladder", "normally", "between", "P"] {
+    expect words.has(word)
+  }
+}
