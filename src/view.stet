@@ -27,12 +27,20 @@ const match_columns = [
   ui.TableColumn { title: "Description" },
 ]
 
-const row_columns = [
-  ui.TableColumn { title: "", width: :fit },
-  ui.TableColumn { title: "Tag", width: :fit },
-  ui.TableColumn { title: "Description", width: :at_most(30) },
-  ui.TableColumn { title: "Note" },
-]
+// What a row's label, the gaps between its columns and the scroll bar take up.
+const row_margins = 16
+
+// A description gets at most half of the room beside the tags, which leaves the rest to the note.
+fn row_columns(app: App, report: Report, width: Size) -> [ui.TableColumn; 4] {
+  tag_width = report.rows.map(row => app.plant.items[row.item].tag.size).max() else 0
+  description_width = ((width - row_margins - tag_width) / 2).clamp(8, 30)
+  [
+    ui.TableColumn { title: "", width: :fit },
+    ui.TableColumn { title: "Tag", width: :fit },
+    ui.TableColumn { title: "Description", width: :at_most(description_width) },
+    ui.TableColumn { title: "Note" },
+  ]
+}
 
 pub fn show(edit app: App) {
   opened = copy app.report
@@ -89,7 +97,7 @@ fn report_screen(edit app: App, report: Report) {
   ui.component("{report.job.target}", () => ui.panel(title, padding: (1, 0), () => {
     verdict(report)
     ui.separator()
-    row_list(edit app, report)
+    ui.with_size((width, _) => row_list(edit app, report, width))
     route_line(app, report)
     if not app.notice.is_empty() { ui.text(app.notice, style: caution) }
   }))
@@ -161,10 +169,10 @@ fn verdict(report: Report) {
   if drains == 0 { ui.text(no_drain_warning, style: caution) }
 }
 
-fn row_list(edit app: App, report: Report) {
+fn row_list(edit app: App, report: Report, width: Size) {
   app.selected_row = ui.table_list(
     "rows",
-    row_columns,
+    row_columns(app, report, width),
     report.rows.size,
     app.selected_row,
     (at, column) => {
