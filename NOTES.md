@@ -15,7 +15,24 @@ SPEC.md is a short brief. These are the readings that the program follows.
 - **Should a description that mentions a leak count as one?** It doesn't: `valve V1 "Suction, leaking"`
   is a sound valve, since a description may as well say "was leaking". But a line is refused if a quote
   leaves it unclear where the description ends, as in `"2" leaking "Suction"`. That also refuses some
-  harmless ones, such as `"Pump "A" suction"`.
+  harmless ones, such as `"Pump "A" suction"`. It knows only the words `leaking` and `closed`, so
+  `"2" leaks 3"` is a description. The alternative is to warn of any valve whose description has
+  "leak" in it.
+- **Should the list of losses know about pumps and rates?** It goes by connections alone, so it can
+  miss an item whose flow would really stop. The alternative is to record pumps and small take-offs
+  in the plant file. These count as still flowing:
+  - A pump whose only way out is a small take-off, as P-101A's is when E-120 is isolated.
+  - An item on two-way pipes between two sources, as in `S1 <-> P1 <-> J <-> P2 <-> S2`.
+  - Two items side by side on two-way pipes, in a loop off a header that has lost its pump.
+- **Is circulating a way out?** Not in a closed loop that leads to no outlet, consumer or source. If
+  one of its branches is isolated, the pump and the other branches are all listed. The alternative is
+  to list nothing while a loop stays open, which would also pass a pump that has only its recycle.
+- **Can a consumer pass flow on?** It does, if a pipe's arrow leads out of it. So with `J <-> BURNER`,
+  a burner's second fuel counts as a supply for whatever else is on J. The alternative is to refuse
+  such a pipe, which would also refuse consumers that are recorded one after another on a main.
+- **Should `u` and `q` ask first?** They don't, so a search that's typed without its `/` can take a
+  mark off, with a notice, or quit and lose the marks. One with "py" in it can print. The alternative
+  is to ask, or to use keys that aren't letters.
 
 ## Rules that must always hold
 1. Every recorded pipe path into the enclosed section crosses a valve on my list. That includes
@@ -40,11 +57,9 @@ SPEC.md is a short brief. These are the readings that the program follows.
 - An item has "no way out" if it fed a boundary valve and its arrows would no longer lead to an
   outlet, a consumer or back to a source, or if it would be left in a new dead end. So has one that
   flow could no longer pass through, since the two-way pipe that feeds it isn't also its way out.
-- Flow is judged by connections alone, with no pressures or rates. A small take-off counts as a way
-  out, and an item on two-way pipes between two sources counts as flowing.
 - Tags that differ only in case are the same tag. The search also ignores accents, spaces and
   `-_./` in them, but a tag that's typed exactly always comes first.
 - A leak that's recorded in the plant file can't be unmarked on the screen.
-- A draft's time is in UTC.
+- The plant file is read once, at the start. A draft's time is when it was printed, in UTC.
 - The exit code is 0 after a quit, with or without a draft, and 130 after Ctrl-C. It's 1 if the plant
   file, the terminal or the output can't be used, and 2 for a wrong command line.
