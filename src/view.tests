@@ -139,6 +139,33 @@ test "a leak in the plant file can't be unmarked" {
   expect desk.press("u\ru").text() == frame.text()
 }
 
+test "a word that's typed on an item's screen is searched for, and a mark stays" {
+  var desk = Desk()
+  rows = rows_of(desk.press("p101a\r\rsuction"))
+  expect rows[0] == "Find: suction"
+  expect rows[2..].map(row => Text(row.cut(' ').0)) == ["J-1", "V-101", "V-111"]
+
+  _ = desk.press(escape)
+  frame = desk.press("p101a\r")
+  expect listed(frame, "LEAKING") == "V-101"
+  expect listed(frame, "CLOSE") == "V-103 V-104 V-100 V-111 V-102"
+}
+
+test "a tag that's typed on an item's screen is opened by Enter, which marks nothing" {
+  var desk = Desk()
+  frame = desk.press("p101a\re120\r")
+  expect frame.text().contains("E-120 (Feed cooler)") and listed(frame, "CLOSE") == "V-120 V-121"
+  expect listed(desk.press("/p101a\r"), "CLOSE") == "V-101 V-103 V-104 V-102"
+}
+
+test "a word that's typed on an item's screen neither quits nor prints" {
+  word = each("equipment", "py-101")
+  var desk = Desk()
+  expect rows_of(desk.press("{each("p101a", "r130")}\r{word}"))
+    == ["Find: {word}", "Nothing matches."]
+  expect desk.app.printing is :not_asked and not desk.session.has_quit()
+}
+
 test "a tag that's typed on the wrong screen doesn't end the program" {
   var desk = Desk()
   before = desk.press("p101a\r").text()
