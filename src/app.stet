@@ -36,6 +36,10 @@ pub type App {
   claim every method except [unmark_selection, set_mark] {
     every valve in old @marked_leaks { @marked_leaks.has(valve) }
   }
+  // Nor is one made, except by opening a row.
+  claim every method except [open_selection, set_mark] {
+    every valve in @marked_leaks { (old @marked_leaks).has(valve) }
+  }
 
 pub fn App.new(take plant: Plant) -> App {
   index = Index(plant)

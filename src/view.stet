@@ -43,6 +43,16 @@ fn row_columns(app: App, report: Report, width: Size) -> [ui.TableColumn; 4] {
 }
 
 pub fn show(edit app: App) {
+  // It takes a key that's in no tag or word to change a mark, to ask about printing, or to quit.
+  claim before App.open_selection(_) { ui.is_pressed(:enter) returned true }
+  claim before App.unmark_selection(_) { ui.is_pressed(:delete) returned true }
+  claim before App.ask_to_print(_) { ui.is_pressed(:char('p'), :ctrl) returned true }
+  claim before ui.quit() {
+    was_asked = (old app).printing is :asking or App.ask_to_print called
+    ui.is_pressed(:char('q'), :ctrl) returned true
+      or (was_asked and ui.is_pressed(:char('y')) returned true)
+  }
+
   opened = copy app.report
   if opened is some(report) { report_screen(edit app, report) } else { search_screen(edit app) }
 

@@ -166,6 +166,54 @@ test "a word that's typed on an item's screen neither quits nor prints" {
   expect desk.app.printing is :not_asked and not desk.session.has_quit()
 }
 
+// These leave an item open: plain, with a mark selected, with no boundary, and with both.
+const ways_to_an_item: List<Text> = [
+  "p101a\r",
+  "p101a\r\r",
+  "r130\r",
+  "p101a\r\r{home}{down}{down}\r",
+]
+
+// The event has to do just what it does after a slash, and leave the marks as they were.
+fn expect_search(way: Str, event: tui.Event) {
+  var desk = Desk(), after_slash = Desk()
+  _ = desk.press(way)
+  marked_leaks = copy (desk.app.report else panic("an item is open")).job.marked_leaks
+  _ = after_slash.press("{way}/")
+  desk.session.send_event(event)
+  after_slash.session.send_event(event)
+
+  expect desk.press("").text() == after_slash.press("").text()
+  expect desk.press("1").text() == after_slash.press("1").text()
+  expect desk.app.query == after_slash.app.query
+  expect desk.app.printing is :not_asked and not desk.session.has_quit()
+  _ = desk.press("{escape}")
+  _ = desk.press("p101a\r")
+  expect desk.app.report?.job.marked_leaks == marked_leaks
+}
+
+test "on an item's screen, every character but a space or a slash begins a search" {
+  set_time_limit(120s)
+  typed = each(List.filled_by(94, n => Char(u8('!' + n))) + ['Ö', 'ß', '弁'])
+  if typed != '/' {
+    expect_search(each(ways_to_an_item), :key(:char(typed), :plain))
+  }
+}
+
+test "so does any pasted text" (choices: List<u8>) {
+  set_time_limit(120s)
+  pieces = ["u", "q", "py", "e120", "/", " ", "\r", "\n", "\t", "\x10", "\x11", "\x1b[3~", "Ö"]
+  text = choices.map(choice => pieces[choice % pieces.size]).join("")
+  expect_search(ways_to_an_item[choices.size % ways_to_an_item.size], :paste(text))
+}
+
+test "on an item's screen, a space does nothing, and a slash starts an empty search" {
+  var desk = Desk()
+  before = desk.press(each(ways_to_an_item)).text()
+  expect desk.press(" ").text() == before
+  expect desk.press("/").text() == Desk().press("").text()
+}
+
 test "a tag that's typed on the wrong screen doesn't end the program" {
   var desk = Desk()
   before = desk.press("p101a\r").text()
