@@ -30,9 +30,6 @@ SPEC.md is a short brief. These are the readings that the program follows.
 - **Can a consumer pass flow on?** It does, if a pipe's arrow leads out of it. So with `J <-> BURNER`,
   a burner's second fuel counts as a supply for whatever else is on J. The alternative is to refuse
   such a pipe, which would also refuse consumers that are recorded one after another on a main.
-- **Should `u` and `q` ask first?** They don't, so a search that's typed without its `/` can take a
-  mark off, with a notice, or quit and lose the marks. One with "py" in it can print. The alternative
-  is to ask, or to use keys that aren't letters.
 
 ## Rules that must always hold
 1. Every recorded pipe path into the enclosed section crosses a valve on my list. That includes
@@ -45,6 +42,8 @@ SPEC.md is a short brief. These are the readings that the program follows.
 6. The draft says what the screen says, with every leak that I've marked taken into account.
 7. No statement in the plant file is ever skipped.
    If one can't be understood, the file is refused.
+8. Typing characters on an item's screen never changes a mark, prints a draft or ends the program.
+   Only my `y` to the question after Ctrl-P prints.
 
 ## Other rules
 - A source or an outlet never has a boundary of its own. To work on a tank, record it as equipment,
@@ -59,6 +58,8 @@ SPEC.md is a short brief. These are the readings that the program follows.
   flow could no longer pass through, since the two-way pipe that feeds it isn't also its way out.
 - Tags that differ only in case are the same tag. The search also ignores accents, spaces and
   `-_./` in them, but a tag that's typed exactly always comes first.
+- Text that's pasted on an item's screen is searched for whole, even if it begins with a space or a
+  `/`. Its line breaks aren't taken for Enter.
 - A leak that's recorded in the plant file can't be unmarked on the screen.
 - The plant file is read once, at the start. A draft's time is when it was printed, in UTC.
 - The exit code is 0 after a quit, with or without a draft, and 130 after Ctrl-C. It's 1 if the plant

@@ -6,8 +6,8 @@ import ./plant { Id, Plant }
 import ./report { Report, Row }
 import ./search { Index }
 
-// Printing ends the program, and p is in many tags and words, so it has to be confirmed. Any other
-// answer declines it, so that a y later in the same word can't count.
+// Printing ends the program, so it has to be confirmed. Any answer but y declines it, so that a y
+// later in the same word can't count.
 pub type Printing = not_asked | asking | declined | confirmed
 
 pub type App {
@@ -133,9 +133,10 @@ pub fn App.go_back(edit self) {
   @select(left)
 }
 
-pub fn App.new_search(edit self) {
+pub fn App.new_search(edit self, query: Str) {
   @close()
-  @search("")
+  @search(query)
+  @selected_match = 0  // The query may be the same as the last one.
 }
 
 fn App.close(edit self) {

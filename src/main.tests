@@ -6,6 +6,10 @@ import ./isolation { Job }
 import ./report { Report }
 import ./samples
 
+const delete = "\x1b[3~"
+const ctrl_p = "\x10"
+const ctrl_q = "\x11"
+
 fn disk_with_plant() -> FakeDisk {
   var disk = FakeDisk.new()
   disk.files["unit.plant"] = copy samples.feed_unit_file.bytes
@@ -24,7 +28,7 @@ with Env = FakeEnv { vars: Map(), arguments: ["unit.plant"] },
 test "Ctrl-Q quits, and the terminal is put back" {
   // If the key were lost, the program would rightly keep running.
   run_as_written()
-  Stdin.after(1s, "\x11")
+  Stdin.after(1s, ctrl_q)
   expect main() == 0 and Terminal.mode is :normal
   expect Stdout.out.contains("Feed pump A")
 }
@@ -63,16 +67,24 @@ test "it says so if the plant file is missing" {
 test "the draft is printed for the boundary that was on the screen" {
   run_as_written()
   Terminal.has_piped_output = true
-  Stdin.after(1s, "p101a\r\rpy")
+  Stdin.after(1s, "p101a\r\r{ctrl_p}y")
   expect main() == 0 and Terminal.mode is :normal
   expect Stdout.out.contains("Valves to close (5)")
     and Stdout.out.contains("[ ]  V-100  Tank outlet")
 }
 
+test "a valve is back on the draft once Delete has taken its mark off" {
+  run_as_written()
+  Terminal.has_piped_output = true
+  Stdin.after(1s, "p101a\r\r{delete}{ctrl_p}y")
+  expect main() == 0 and Stdout.out.contains("Valves to close (4)")
+  for tag in ["V-101", "V-102", "V-103", "V-104"] { expect Stdout.out.contains("[ ]  {tag}") }
+}
+
 test "the whole draft is printed, with every mark, whatever is typed after the yes" {
   run_as_written()
   Terminal.has_piped_output = true
-  Stdin.after(1s, "an104\r\r/p101a\r\rpy{each("", "u", "\r", "/r130\r")}")
+  Stdin.after(1s, "an104\r\r/p101a\r\r{ctrl_p}y{each("", delete, "\r", "/r130\r")}")
   expect main() == 0
 
   plant = samples.feed_unit()
@@ -96,7 +108,15 @@ test "a wrong command line exits with 2" {
 
 test "no draft is printed without a boundary, or without a yes" {
   run_as_written()
-  Stdin.after(1s, each("r130\rpyq", "p101a\rq", "p101a\rp\x03"))
+  Stdin.after(
+    1s,
+    each(
+      "r130\r{ctrl_p}y{ctrl_q}",
+      "p101a\r{ctrl_q}",
+      "p101a\rpy-101{ctrl_q}",
+      "p101a\r{ctrl_p}\x03",
+    ),
+  )
   _ = main()
   expect not Stdout.out.contains("DRAFT")
 }

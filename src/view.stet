@@ -56,9 +56,7 @@ pub fn show(edit app: App) {
   opened = copy app.report
   if opened is some(report) { report_screen(edit app, report) } else { search_screen(edit app) }
 
-  // In the search, a plain q is part of a tag.
-  help = if app.report is none { "quit" } else { "" }
-  if ui.is_pressed(:char('q'), mods: :ctrl, help: help) { ui.quit() }
+  if ui.is_pressed(:char('q'), mods: :ctrl, help: "quit") { ui.quit() }
   ui.key_help()
 }
 
@@ -117,16 +115,35 @@ fn report_screen(edit app: App, report: Report) {
     if ui.is_pressed(:enter, help: help) { app.open_selection() }
   }
 
-  if app.selected_mark() is not none and ui.is_pressed(:char('u'), help: "unmark") {
+  if app.selected_mark() is not none and ui.is_pressed(:delete, help: "unmark") {
     app.unmark_selection()
   }
 
   print_help = if report.outcome is :enclosed(_) { "print draft" } else { "" }
-  if ui.is_pressed(:char('p'), help: print_help) { app.ask_to_print() }
+  if ui.is_pressed(:char('p'), mods: :ctrl, help: print_help) { app.ask_to_print() }
   if ui.is_pressed(:escape, help: "back") { app.go_back() }
-  if ui.is_pressed(:char('/'), help: "find") { app.new_search() }
-  if ui.is_pressed(:char('q'), help: "quit") { ui.quit() }
+  if ui.is_pressed(:char('/'), help: "find") { app.new_search("") }
+  ui.on_event(event => {
+    app.new_search(start_of_search(event) else return false)
+    true
+  })
+
   if app.printing is :asking | :declined { print_dialog(edit app, title) }
+}
+
+// What an event on an item's screen puts in a new search, if it starts one.
+fn start_of_search(event: tui.Event) -> Text? {
+  match event {
+    :key(:char(typed), :plain) if typed != ' ' => "{typed}"
+    :paste(text) => as_one_line(text)
+    else => none
+  }
+}
+
+// As in the search's own field, line breaks become spaces, and any at the end are dropped.
+fn as_one_line(pasted: Str) -> Text {
+  lines = pasted.replace("\r\n", "\n").replace("\r", "\n")
+  lines.trim_end_chars("\n").replace("\n", " ")
 }
 
 // This stays open once it's declined, to take the rest of whatever is being typed.

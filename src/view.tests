@@ -10,6 +10,9 @@ const down = "\x1b[B"
 const end = "\x1b[F"
 const home = "\x1b[H"
 const escape = "\x1b"
+const delete = "\x1b[3~"
+const ctrl_p = "\x10"
+const ctrl_q = "\x11"
 
 type Desk { app: App, session: ui.Session }
 
@@ -106,7 +109,7 @@ test "each screen can be drawn at any size" (columns: u8, rows: u8) {
   for keys in ["", "p101a\r", "/r130\r"] { _ = desk.press(keys) }
 }
 
-test "opening a valve marks it as leaking and pushes the boundary outward, until u" {
+test "opening a valve marks it as leaking and pushes the boundary outward, until Delete" {
   var desk = Desk((80, 30))
   before = rows_of(desk.press("p101a\r"))
   frame = desk.press("\r")
@@ -115,7 +118,7 @@ test "opening a valve marks it as leaking and pushes the boundary outward, until
 
   // A second Enter changes nothing.
   expect desk.press("\r").text() == frame.text()
-  expect rows_of(desk.press("u")) == before + ["V-101 is no longer marked as leaking."]
+  expect rows_of(desk.press(delete)) == before + ["V-101 is no longer marked as leaking."]
 }
 
 test "a leak can take away the boundary, and be unmarked from the open path" {
@@ -123,7 +126,7 @@ test "a leak can take away the boundary, and be unmarked from the open path" {
   frame = desk.press("p101a\r\r{home}{down}{down}\r")
   expect frame.text().contains("NO BOUNDARY")
   expect listed(frame, "OPEN PATH") == "TK-100 V-100 J-1 V-101 ST-101A P-101A"
-  expect listed(desk.press("u"), "CLOSE") == "V-103 V-104 V-100 V-111 V-102"
+  expect listed(desk.press(delete), "CLOSE") == "V-103 V-104 V-100 V-111 V-102"
 }
 
 test "a mark holds for other equipment too" {
@@ -136,7 +139,7 @@ test "a leak in the plant file can't be unmarked" {
   var desk = Desk()
   frame = desk.press("p101b\r{down.repeat(5)}")
   expect selection(frame).starts_with("LEAKING V-112")
-  expect desk.press("u\ru").text() == frame.text()
+  expect desk.press("{delete}\r{delete}").text() == frame.text()
 }
 
 test "a word that's typed on an item's screen is searched for, and a mark stays" {
@@ -183,11 +186,11 @@ fn expect_search(way: Str, event: tui.Event) {
   desk.session.send_event(event)
   after_slash.session.send_event(event)
 
-  expect desk.press("").text() == after_slash.press("").text()
-  expect desk.press("1").text() == after_slash.press("1").text()
+  expect rows_of(desk.press("")) == rows_of(after_slash.press(""))
+  expect selection(desk.press("1")) == selection(after_slash.press("1"))
   expect desk.app.query == after_slash.app.query
   expect desk.app.printing is :not_asked and not desk.session.has_quit()
-  _ = desk.press("{escape}")
+  _ = desk.press(escape)
   _ = desk.press("p101a\r")
   expect desk.app.report?.job.marked_leaks == marked_leaks
 }
@@ -202,7 +205,7 @@ test "on an item's screen, every character but a space or a slash begins a searc
 
 test "so does any pasted text" (choices: List<u8>) {
   set_time_limit(120s)
-  pieces = ["u", "q", "py", "e120", "/", " ", "\r", "\n", "\t", "\x10", "\x11", "\x1b[3~", "Ö"]
+  pieces = ["u", "q", "py", "e120", "/", " ", "\r", "\n", "\t", ctrl_p, ctrl_q, delete, "Ö"]
   text = choices.map(choice => pieces[choice % pieces.size]).join("")
   expect_search(ways_to_an_item[choices.size % ways_to_an_item.size], :paste(text))
 }
@@ -214,10 +217,32 @@ test "on an item's screen, a space does nothing, and a slash starts an empty sea
   expect desk.press("/").text() == Desk().press("").text()
 }
 
-test "a tag that's typed on the wrong screen doesn't end the program" {
+test "a search that repeats the last one starts at its best match" {
+  var desk = Desk()
+  expect selection(desk.press("p{down}\rp")) == "P-101A equipment Feed pump A"
+}
+
+test "the help line gives the keys that work" {
+  var desk = Desk()
+  expect desk.press("p101a\r").text().lines().last()
+    == "enter open as leaking  ctrl+p print draft  escape back  / find  ctrl+q quit"
+  expect desk.press("\r").text().lines().last()
+    == "delete unmark  ctrl+p print draft  escape back  / find  ctrl+q quit"
+}
+
+test "Ctrl-Q quits from an item's screen, without printing" {
+  var desk = Desk()
+  _ = desk.press("{each(ways_to_an_item)}{ctrl_q}")
+  expect desk.session.has_quit() and desk.app.printing is :not_asked
+}
+
+test "a tag that's typed or pasted at the question doesn't end the program, or start a search" {
   var desk = Desk()
   before = desk.press("p101a\r").text()
-  expect desk.press("p101b\r").text().contains("Print the draft?") and not desk.session.has_quit()
+  expect desk.press("{ctrl_p}{each("101b", "\x1b[200~y\x1b[201~")}\r")
+    .text()
+    .contains("Print the draft?")
+  expect not desk.session.has_quit()
   expect desk.press(escape).text() == before
 }
 
@@ -231,7 +256,7 @@ test "whatever is typed, a draft is printed just if the question's first answer 
   set_time_limit(120s)
   first = Char(u8(each(32..127)))
   var desk = Desk()
-  _ = desk.press("p101a\rp{first}{each("y", "p\ry")}")
+  _ = desk.press("p101a\r{ctrl_p}{first}{each("y", "{ctrl_p}\ry")}")
   expect (desk.app.printing is :confirmed) == (first == 'y')
   expect desk.session.has_quit() == (first == 'y')
 }
@@ -239,15 +264,16 @@ test "whatever is typed, a draft is printed just if the question's first answer 
 test "after a no, Esc goes back, and the draft can be asked for again" {
   var desk = Desk()
   before = desk.press("p101a\r").text()
-  expect desk.press("pn").text().contains("nothing is printed")
+  expect desk.press("{ctrl_p}n").text().contains("nothing is printed")
   expect desk.press(escape).text() == before
-  _ = desk.press("py")
+  _ = desk.press("{ctrl_p}y")
   expect desk.app.printing is :confirmed
 }
 
-test "with no boundary, p says why it doesn't print" {
+test "with no boundary, Ctrl-P says why it doesn't print" {
   var desk = Desk()
-  expect desk.press("r130\rpy").text().contains("no draft can be printed")
+  expect desk.press("r130\r{ctrl_p}").text().contains("no draft can be printed")
+  _ = desk.press("y")
   expect desk.app.printing is :not_asked and not desk.session.has_quit()
 }
 
@@ -328,7 +354,7 @@ fn expect_agreement(plant: Plant, presses: [Text]) {
     if desk.app.report is some(shown) and highlighted_item(plant, frame) is some(id) {
       can_mark = plant.items[id].kind is :valve and not plant.items[id].is_leaking
       if keys == "\r" and can_mark and id != shown.job.target { marked_leaks.add(id) }
-      if keys == "u" { _ = marked_leaks.swap_remove(id) }
+      if keys == delete { _ = marked_leaks.swap_remove(id) }
     }
 
     frame = desk.press(keys)
@@ -356,11 +382,11 @@ fn expect_agreement(plant: Plant, presses: [Text]) {
   }
 }
 
-const list_keys: List<Text> = ["\r", "\r", down, down, home, end, "u", escape, "p"]
+const list_keys: List<Text> = ["\r", "\r", down, down, home, end, delete, escape, ctrl_p]
 
 test "after any keys, the draft says all that the screen says" (choices: List<u8>) {
   set_time_limit(120s)
-  keys = list_keys + ["/p101a\r", "/e120\r", "/v1"]
+  keys = list_keys + ["/p101a\r", "/e120\r", "/v1", "u", "p", "q"]
   expect_agreement(feed_unit(), choices.map(choice => keys[choice % keys.size]))
 }
 
@@ -379,7 +405,7 @@ test "it does so for any plant" (seed: u64) {
 
 test "it does so for each item of the sample, with and without a leak" {
   plant = feed_unit()
-  for item in plant.items { expect_agreement(plant, ["{item.tag}\r", "\r", "u"]) }
+  for item in plant.items { expect_agreement(plant, ["{item.tag}\r", "\r", delete]) }
 }
 
 test "on a short screen, the arrows reach every row" {

@@ -3,7 +3,7 @@
 import time
 from pathlib import Path
 
-from terminal import Program
+from terminal import CTRL_P, Program
 
 BRANCHES = 50_000
 
@@ -27,7 +27,7 @@ for keys, text in [
     ("", "Start of the header"),
     (f"p-{BRANCHES}\r", "Enclosed by 1 valve"),
     ("\r", f"{BRANCHES:,} valves"),
-    ("p", "Print the draft?"),
+    (CTRL_P, "Print the draft?"),
     ("y", ""),
 ]:
     program.press(keys)

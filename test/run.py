@@ -2,7 +2,7 @@
 """Types into the built program, as the README's example does."""
 from pathlib import Path
 
-from terminal import Program
+from terminal import CTRL_P, CTRL_Q, Program
 
 PLANT = str(Path(__file__).resolve().parent.parent / "plants" / "feed-unit.plant")
 
@@ -18,16 +18,21 @@ def run(steps, output="draft.txt"):
 
 
 # A leak pushes the boundary out, and the file gets the draft and none of the screen.
-assert run([("p101a\r", "4 valves"), ("\r", "V-100"), ("p", "Print the draft?"), ("y", "")]) == 0
+assert run([("p101a\r", "4 valves"), ("\r", "V-100"), (CTRL_P, "Print the draft?"), ("y", "")]) == 0
 draft = Path("draft.txt").read_text()
 assert draft.startswith("DRAFT ISOLATION LIST") and "\x1b" not in draft, draft
 boxes = [line.split()[2] for line in draft.splitlines() if line.startswith("  [ ]")]
 assert boxes == ["V-103", "V-104", "V-100", "V-111", "V-102", "D-101", "D-102"], draft
 
 # With no boundary, nothing is printed.
-assert run([("r130\r", "NO BOUNDARY"), ("py", "no draft"), ("q", "")]) == 0
+assert run([("r130\r", "NO BOUNDARY"), (CTRL_P, "no draft"), ("y" + CTRL_Q, "")]) == 0
 assert Path("draft.txt").read_text() == ""
+
+# Nor is it for a tag that's typed or pasted on an item's screen.
+for keys in ["py-101", "\x1b[200~py-101\r\x1b[201~"]:
+    assert run([("p101a\r", "4 valves"), (keys, "Nothing matches."), (CTRL_Q, "")]) == 0
+    assert Path("draft.txt").read_text() == ""
 
 # A draft that can't be written isn't a success.
 if Path("/dev/full").exists():
-    assert run([("p101a\rpy", "the draft wasn't printed")], "/dev/full") == 1
+    assert run([(f"p101a\r{CTRL_P}y", "the draft wasn't printed")], "/dev/full") == 1
