@@ -7,6 +7,19 @@ pub const feed_unit_file: Str = embed "../plants/feed-unit.plant"
 
 pub fn feed_unit() -> Plant { plant_file.parse(feed_unit_file) }
 
+// V-2 and V-3 are sound, whatever their descriptions say.
+pub const described_leaks_file = """
+  source S
+  valve V-1 "Suction, passing"
+  equipment P-1 "Feed pump"
+  drain D-1 "Leak-off drain"
+  valve V-2 "Discharge, leaking"
+  valve V-3 "Header block, LEAK-tested"
+  outlet H
+  pipe S -> V-1 -> P-1 -> V-2 -> V-3 -> H
+  pipe P-1 -> D-1
+  """
+
 pub fn id_of(plant: Plant, tag: Str) -> Id {
   plant.items.find_where(item => item.tag == tag) else panic("there's no {tag}")
 }

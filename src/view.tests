@@ -4,7 +4,7 @@ import ./draft
 import ./isolation { Job }
 import ./plant { Id, Plant }
 import ./plant_file
-import ./samples { feed_unit, id_of, pick, random_valid_plant }
+import ./samples { described_leaks_file, feed_unit, id_of, pick, random_valid_plant }
 
 const down = "\x1b[B"
 const end = "\x1b[F"
@@ -476,4 +476,53 @@ test "a row keeps its words whole at any width that has room beside its tag" {
   for word in ["CLOSE", tag[..], "Suction", "platform,", "ladder", "normally", "between", "P"] {
     expect words.has(word)
   }
+}
+
+const one_warning = "1 valve to close has a description that mentions a leak."
+
+fn desk_for(file: Str, size: (Int, Int) = (130, 24)) -> Desk {
+  Desk { app: App(plant_file.parse(file)), session: ui.Session.new(size) }
+}
+
+fn Desk.draft(self) -> Text {
+  report = @app.report else panic("an item is open")
+  draft.text(@app.plant, report, "", Moment.epoch()) else panic("it has a boundary")
+}
+
+test "a valve to close that's described as leaking is warned of, and still counts" {
+  var desk = desk_for(described_leaks_file)
+  frame = desk.press("p-1\r")
+  expect rows_on_screen(frame) == [
+    "CLOSE V-1 Suction, passing between S and P-1",
+    "CLOSE V-2 Discharge, leaking description mentions a leak; between P-1 and V-3",
+    "DRAIN D-1 Leak-off drain on P-1",
+    "NO SUPPLY H",
+  ]
+  expect rows_of(frame)[1] == one_warning
+  expect rows_in_draft(desk.draft()) == rows_on_screen(frame)
+  expect desk.draft().contains("\n\n{one_warning}\n\nValves to close (2)\n")
+}
+
+test "once that valve is marked, the warning is for the one beyond it" {
+  var desk = desk_for(described_leaks_file)
+  frame = desk.press("p-1\r{down}\r")
+  expect rows_on_screen(frame) == [
+    "CLOSE V-1 Suction, passing between S and P-1",
+    "CLOSE V-3 Header block, LEAK-tested description mentions a leak; between V-2 and H",
+    "LEAKING V-2 Discharge, leaking marked as leaking",
+    "DRAIN D-1 Leak-off drain on P-1",
+    "NO SUPPLY H",
+  ]
+  expect rows_of(frame)[1] == one_warning and desk.draft().contains(one_warning)
+}
+
+test "the warning comes first in the note of a valve that's normally closed" {
+  file = described_leaks_file.replace(`"Suction, passing"`, `closed "Suction, was leaking"`)
+  var desk = desk_for(file)
+  frame = desk.press("p-1\r")
+  expect rows_on_screen(frame)[0]
+    == "CLOSE V-1 Suction, was leaking description mentions a leak; normally closed; between S and P-1"
+
+  warning = "2 valves to close have descriptions that mention a leak."
+  expect rows_of(frame)[1] == warning and desk.draft().contains(warning)
 }
