@@ -86,6 +86,8 @@ pub fn Report.count(self, role: Role) -> Size { @rows.count(row => row.role == r
 
 // What to know about a row, beyond its role and its item's description.
 pub fn Report.note(self, plant: Plant, row: Row) -> Text {
+  claim if needs_warning(plant, row) { result.starts_with("description mentions a leak") }
+
   item = plant.items[row.item]
   ends = plant.neighbors[row.item].map(end => plant.items[end].tag[..])
   var facts = List<Text>()
@@ -153,4 +155,11 @@ spec fn is_due(plant: Plant, job: Job, section: Section, row: Row) -> Bool {
 
 spec fn is_known_to_leak(plant: Plant, job: Job, id: Id) -> Bool {
   job.marked_leaks.has(id) or (id < plant.items.size and plant.items[id].is_leaking)
+}
+
+// It's a valve to close, and its description has the letters "leak" in it, in any case.
+spec fn needs_warning(plant: Plant, row: Row) -> Bool {
+  row.role is :boundary
+    and row.item < plant.items.size
+    and plant.items[row.item].description.lower_ascii().contains("leak")
 }

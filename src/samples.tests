@@ -86,6 +86,9 @@ const descriptions: List<Text> = [
   "Feed",
   `2" suction, #1`,
   "was leaking",
+  "LEAK-tested",
+  "bLeAk",
+  "lea k, léak",
   "closed drain",
   "A -> B",
   `6" x 4"`,

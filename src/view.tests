@@ -345,10 +345,43 @@ fn highlighted_item(plant: Plant, frame: tui.Frame) -> Id? {
   id_of(plant, row[role.label.size + 1..].cut(' ').0)
 }
 
+const one_warning = "1 valve to close has a description that mentions a leak."
+
+// Each valve to close whose description has the letters is warned of in its row, and counted
+// above the list. Nothing else is.
+fn expect_warnings(plant: Plant, frame: tui.Frame, page: Str) {
+  var due = 0
+  for row in rows_on_screen(frame) {
+    var is_due = false
+    if row.strip_prefix("CLOSE ") is some(rest) {
+      item = plant.items[id_of(plant, rest.cut(' ').0)]
+      is_due = item.description.upper_ascii().contains("LEAK")
+      if is_due {
+        expect rest.starts_with("{item.tag} {item.description} description mentions a leak")
+      }
+    }
+
+    expect row.contains("mentions") == is_due
+    if is_due { due += 1 }
+  }
+
+  warnings: List<Text> = match due {
+    0 => []
+    1 => [one_warning]
+    else => ["{due} valves to close have descriptions that mention a leak."]
+  }
+
+  above_list = frame.text().cut_text("Description").0
+  for top in [above_list, page.cut_text("Valves to close").0] {
+    lines = top.lines().map(line => Text(line.replace("│", "").trim()))
+    expect lines.filter(line => line.contains("mention")) == warnings
+  }
+}
+
 // After each press, the screen and the draft have to match each other, and a new report for the
 // marks that an operator who watched the screen would have made.
 fn expect_agreement(plant: Plant, presses: [Text]) {
-  var desk = Desk { app: App(plant), session: ui.Session.new((110, 50)) }
+  var desk = Desk { app: App(plant), session: ui.Session.new((140, 50)) }
   var frame = desk.press(""), marked_leaks = Set<Id>()
   for keys in presses {
     if desk.app.report is some(shown) and highlighted_item(plant, frame) is some(id) {
@@ -371,6 +404,7 @@ fn expect_agreement(plant: Plant, presses: [Text]) {
     expect frame.text().lines()[0].contains(title)
     expect (page is none) == frame.text().contains("NO BOUNDARY")
     expect ticked(page else "") == "{listed(frame, "CLOSE")} {listed(frame, "DRAIN")}".trim()
+    expect_warnings(plant, frame, page else "")
     if page is some(printed) {
       expect rows_in_draft(printed) == rows and printed.contains("To isolate:  {title}\n")
       expect rows_of(frame)[0] == verdict_for(rows)
@@ -478,8 +512,6 @@ test "a row keeps its words whole at any width that has room beside its tag" {
   }
 }
 
-const one_warning = "1 valve to close has a description that mentions a leak."
-
 fn desk_for(file: Str, size: (Int, Int) = (130, 24)) -> Desk {
   Desk { app: App(plant_file.parse(file)), session: ui.Session.new(size) }
 }
@@ -525,4 +557,10 @@ test "the warning comes first in the note of a valve that's normally closed" {
 
   warning = "2 valves to close have descriptions that mention a leak."
   expect rows_of(frame)[1] == warning and desk.draft().contains(warning)
+}
+
+test "the warning stays in view when its valve has scrolled off the screen" {
+  var desk = desk_for(described_leaks_file, (80, 11))
+  frame = desk.press("p-1\r{end}")
+  expect listed(frame, "CLOSE") == "" and rows_of(frame)[1] == one_warning
 }
