@@ -12,12 +12,9 @@ SPEC.md is a short brief. These are the readings that the program follows.
   cut off from every source, and what is still fed but is left with no way out.
 - **Where does a draft print?** To standard output, as the program ends, so that it can be sent to a
   file or a printer.
-- **Should a description that mentions a leak count as one?** It doesn't: `valve V1 "Suction, leaking"`
-  is a sound valve, since a description may as well say "was leaking". But a line is refused if a quote
-  leaves it unclear where the description ends, as in `"2" leaking "Suction"`. That also refuses some
-  harmless ones, such as `"Pump "A" suction"`. It knows only the words `leaking` and `closed`, so
-  `"2" leaks 3"` is a description. The alternative is to warn of any valve whose description has
-  "leak" in it.
+- **Should a harmless quote be refused?** A line is refused if a quote leaves it unclear where the
+  description ends, as in `"2" leaking "Suction"`. That also refuses some harmless ones, such as
+  `"Pump "A" suction"`.
 - **Should the list of losses know about pumps and rates?** It goes by connections alone, so it can
   miss an item whose flow would really stop. The alternative is to record pumps and small take-offs
   in the plant file. These count as still flowing:
@@ -44,6 +41,8 @@ SPEC.md is a short brief. These are the readings that the program follows.
    If one can't be understood, the file is refused.
 8. Typing characters on an item's screen never changes a mark, prints a draft or ends the program.
    Only my `y` to the question after Ctrl-P prints.
+9. Every valve to close whose description has "leak" in it is warned of, on the screen and on the
+   draft. The warning never changes which valves, drains and losses are listed.
 
 ## Other rules
 - A source or an outlet never has a boundary of its own. To work on a tank, record it as equipment,

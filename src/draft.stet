@@ -27,7 +27,8 @@ pub fn text(plant: Plant, report: Report, file_name: Str, now: Moment) -> Text? 
     """
   footer = "Checked against drawing: ______________  By: ______________  Date: __________\n"
   groups = printed_roles.map(role => group(plant, report, role))
-  "{header}\n{groups.join("\n")}\n{footer}"
+  warning = if report.leak_warning() is some(line) { "{line}\n\n" } else { "" }
+  "{header}\n{warning}{groups.join("\n")}\n{footer}"
 }
 
 fn group(plant: Plant, report: Report, role: Role) -> Text {

@@ -79,6 +79,7 @@ test "a valve is back on the draft once Delete has taken its mark off" {
   Stdin.after(1s, "p101a\r\r{delete}{ctrl_p}y")
   expect main() == 0 and Stdout.out.contains("Valves to close (4)")
   for tag in ["V-101", "V-102", "V-103", "V-104"] { expect Stdout.out.contains("[ ]  {tag}") }
+  expect Stdout.out.cut_bytes("DRAFT").1 is some(page) and not page.contains("description")
 }
 
 test "the whole draft is printed, with every mark, whatever is typed after the yes" {

@@ -20,6 +20,8 @@ pub type Report {
   pub readonly job: Job,
   pub readonly outcome: Outcome,
   pub readonly rows: List<Row>,
+  // How many of the valves to close have a description that mentions a leak.
+  warned_valves: Size,
 }
 
 pub const no_drain_warning = "No drain is recorded inside the boundary."
@@ -29,6 +31,7 @@ pub fn Report.new(plant: Plant, job: Job) -> Report {
 
   claim identical(result.job, job)
   claim result.is_true_of(plant)
+  claim result.warned_valves == result.rows.count(row => needs_warning(plant, row))
 
   outcome = isolation.isolate(plant, job)
   rows = match outcome {
@@ -36,7 +39,12 @@ pub fn Report.new(plant: Plant, job: Job) -> Report {
     :open(path) => rows_of(:open_path, path)
   }
 
-  Report { job, outcome, rows }
+  Report { job, outcome, rows, warned_valves: rows.count(row => is_warned_of(plant, row)) }
+}
+
+// A description can't settle whether a valve leaks today, so the valve still counts as sound.
+fn is_warned_of(plant: Plant, row: Row) -> Bool {
+  row.role is :boundary and plant.items[row.item].description.lower_ascii().contains("leak")
 }
 
 fn section_rows(plant: Plant, job: Job, section: Section) -> List<Row> {
@@ -84,6 +92,17 @@ fn rows_of(role: Role, ids: [Id]) -> List<Row> {
 
 pub fn Report.count(self, role: Role) -> Size { @rows.count(row => row.role == role) }
 
+// This goes above the list, on the screen and on the draft.
+pub fn Report.leak_warning(self) -> Text? {
+  claim (result is none) == (@warned_valves == 0)
+
+  match @warned_valves {
+    0 => none
+    1 => "1 valve to close has a description that mentions a leak."
+    count => "{count.with_commas()} valves to close have descriptions that mention a leak."
+  }
+}
+
 // What to know about a row, beyond its role and its item's description.
 pub fn Report.note(self, plant: Plant, row: Row) -> Text {
   claim if needs_warning(plant, row) { result.starts_with("description mentions a leak") }
@@ -91,6 +110,7 @@ pub fn Report.note(self, plant: Plant, row: Row) -> Text {
   item = plant.items[row.item]
   ends = plant.neighbors[row.item].map(end => plant.items[end].tag[..])
   var facts = List<Text>()
+  if is_warned_of(plant, row) { facts.push("description mentions a leak") }
   if item.is_closed { facts.push("normally closed") }
   if item.is_leaking { facts.push("recorded as leaking") }
   if @job.marked_leaks.has(row.item) { facts.push("marked as leaking") }

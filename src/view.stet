@@ -193,6 +193,7 @@ fn verdict(report: Report) {
       }
     },
   ])
+  if report.leak_warning() is some(warning) { ui.text(warning, style: danger) }
   if drains == 0 { ui.text(no_drain_warning, style: caution) }
 }
 

@@ -13,7 +13,7 @@ for n in range(1, BRANCHES + 1):
     lines += [
         f"junction H-{n}",
         f"drain D-{n}",
-        f'valve V-{n} "Branch {n}"',
+        f'valve V-{n} "Branch {n}, leak-tested"',
         f'equipment P-{n} "Pump {n}"',
         f"consumer C-{n}",
         f"pipe H-{n - 1} <-> H-{n} -> V-{n} -> P-{n} -> C-{n}",
@@ -42,3 +42,5 @@ valves = {"MAIN"} | {f"V-{n}" for n in range(1, BRANCHES)}
 drains = {f"D-{n}" for n in range(1, BRANCHES + 1)}
 assert boxes == valves | drains
 assert f"Would lose its supply ({2 * (BRANCHES - 1)})" in draft
+assert f"{BRANCHES - 1:,} valves to close have descriptions that mention a leak." in draft
+assert draft.count("description mentions a leak") == BRANCHES - 1
