@@ -564,3 +564,21 @@ test "the warning stays in view when its valve has scrolled off the screen" {
   frame = desk.press("p-1\r{end}")
   expect listed(frame, "CLOSE") == "" and rows_of(frame)[1] == one_warning
 }
+
+// Changes the terminal's (columns, rows), and returns the screen.
+fn Desk.resize(edit self, size: (Int, Int)) -> tui.Frame {
+  @session.resize(size)
+  @press("")
+}
+
+fn says_too_small(frame: tui.Frame) -> Bool {
+  frame.text().words().list().join(" ").contains("The terminal is too small")
+}
+
+test "on a terminal with no room for a row, Enter doesn't mark a valve" {
+  var desk = Desk((80, each(4, 8)))
+  was_told = says_too_small(desk.press("p101a\r"))
+  _ = desk.press("\r")
+  expect selection(desk.resize((80, 24))).starts_with("CLOSE V-101 ")
+  expect was_told
+}
