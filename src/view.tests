@@ -6,6 +6,7 @@ import ./plant { Id, Plant }
 import ./plant_file
 import ./samples { described_leaks_file, feed_unit, id_of, pick, random_valid_plant }
 
+const up = "\x1b[A"
 const down = "\x1b[B"
 const end = "\x1b[F"
 const home = "\x1b[H"
@@ -581,4 +582,62 @@ test "on a terminal with no room for a row, Enter doesn't mark a valve" {
   _ = desk.press("\r")
   expect selection(desk.resize((80, 24))).starts_with("CLOSE V-101 ")
   expect was_told
+}
+
+// Whether the highlighted row begins with a label, or a part of one, and the selected item's tag.
+fn Desk.shows_selection(self, frame: tui.Frame) -> Bool {
+  row = @app.selection() else panic("an item is open")
+  ui.highlighted_text(frame).lines().first() is some(line)
+    and line.words().has(@app.plant.items[row.item].tag)
+}
+
+fn Desk.marks(self) -> Set<Id> { (@app.report else panic("an item is open")).job.marked_leaks }
+
+// Either the selected row is on the screen, or it says why not, and Enter and Delete do nothing.
+fn Desk.expect_no_blind_keys(edit self) {
+  frame = @press("")
+  expect @shows_selection(frame) != says_too_small(frame)
+  if not says_too_small(frame) { return }
+
+  before = copy @app
+  for keys in ["\r", delete] {
+    expect says_too_small(@press(keys))
+    expect @app.report?.job == before.report?.job and @app.selected_row == before.selected_row
+  }
+}
+
+test "at each size, an item's screen shows the selected row or says that it's too small" {
+  set_time_limit(120s)
+  var desk = Desk()
+  _ = desk.press(each(ways_to_an_item))
+  columns = each(12, 16, 20, 24, 30, 50, 80)
+  for rows in 3..=24 {
+    _ = desk.resize((columns, rows))
+    desk.expect_no_blind_keys()
+  }
+}
+
+test "it does so on any plant, as keys are pressed and the terminal is resized" (seed: u64) {
+  set_time_limit(120s)
+  var rng = random.new(seed)
+  plant = random_valid_plant(edit rng)
+  var desk = Desk { app: App(plant), session: ui.Session.new((80, 24)) }
+  _ = desk.press("{pick(edit rng, plant.items).tag}\r")
+  for _ in 0..10 {
+    if rng.below(3) == 0 { _ = desk.resize((12 + rng.below(70), 3 + rng.below(16))) }
+    _ = desk.press(pick(edit rng, ["\r", "\r", delete, down, down, up, home, end]))
+    desk.expect_no_blind_keys()
+  }
+}
+
+test "enlarging the terminal brings the list back as it was, whatever was pressed" {
+  (page_up, page_down, wheel_down) = ("\x1b[5~", "\x1b[6~", "\x1b[<65;5;4M")
+  var desk = Desk((80, 14))
+  before = desk.press("p101a\r\r{down.repeat(3)}{up.repeat(3)}")
+  expect selection(before).starts_with("LEAKING V-101") and listed(before, "CLOSE") == "V-102"
+
+  expect says_too_small(desk.resize((80, each(1, 4, 9))))
+  _ = desk.press(each("\r", delete, up, down, home, end, page_up, page_down, wheel_down))
+  after = desk.resize((80, 14))
+  expect after.text() == before.text() and selection(after) == selection(before)
 }
