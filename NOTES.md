@@ -59,6 +59,11 @@ SPEC.md is a short brief. These are the readings that the program follows.
   `-_./` in them, but a tag that's typed exactly always comes first.
 - Text that's pasted on an item's screen is searched for whole, even if it begins with a space or a
   `/`. Its line breaks aren't taken for Enter.
+- There's room for the selected row if its first line is in view, with the whole of its tag. The
+  summary, the route, a notice and the help line all get their room first.
+- While the terminal is too small, the arrows and the mouse leave the selection where it is, unless
+  they led to the row that doesn't fit. Esc, typing, Ctrl-P and Ctrl-Q still work. After a terminal
+  that was very narrow, or had one row, the list may be scrolled differently around the same selection.
 - A leak that's recorded in the plant file can't be unmarked on the screen.
 - The plant file is read once, at the start. A draft's time is when it was printed, in UTC.
 - The exit code is 0 after a quit, with or without a draft, and 130 after Ctrl-C. It's 1 if the plant

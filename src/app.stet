@@ -19,6 +19,9 @@ pub type App {
   // The item that's open. While there's none, the screen shows the search.
   pub readonly report: Frozen<Report>? = none,
   pub selected_row: Size = 0,
+  // Whether the operator has moved the selection since the list or the terminal's size last
+  // changed.
+  pub is_browsing: Bool = false,
   // The items that were open on the way to this one, the latest last.
   trail: List<Id> = [],
   // A valve leaks whichever item is open, so these last until the operator unmarks them.
@@ -147,6 +150,7 @@ fn App.close(edit self) {
 fn App.show(edit self, target: Id) {
   @report = Frozen.of(Report(@plant, Job { target, marked_leaks: @marked_leaks }))
   @selected_row = 0
+  @is_browsing = false
   @notice.clear()
 }
 

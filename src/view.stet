@@ -53,11 +53,15 @@ pub fn show(edit app: App) {
       or (was_asked and ui.is_pressed(:char('y')) returned true)
   }
 
-  opened = copy app.report
-  if opened is some(report) { report_screen(edit app, report) } else { search_screen(edit app) }
+  ui.with_size((columns, rows) => {
+    if ui.has_changed("size", "{columns}x{rows}") { app.is_browsing = false }
 
-  if ui.is_pressed(:char('q'), mods: :ctrl, help: "quit") { ui.quit() }
-  ui.key_help()
+    opened = copy app.report
+    if opened is some(report) { report_screen(edit app, report) } else { search_screen(edit app) }
+
+    if ui.is_pressed(:char('q'), mods: :ctrl, help: "quit") { ui.quit() }
+    ui.key_help()
+  })
 }
 
 fn search_screen(edit app: App) {
@@ -102,13 +106,16 @@ fn match_list(edit app: App) {
 
 fn report_screen(edit app: App, report: Report) {
   title = app.plant.items[report.job.target].title()
+  var is_row_shown = false
   ui.component("{report.job.target}", () => ui.panel(title, padding: (1, 0), () => {
     verdict(report)
     ui.separator()
-    ui.with_size((width, _) => row_list(edit app, report, width))
+    ui.with_size((width, height) => { is_row_shown = row_list(edit app, report, width, height) })
     route_line(app, report)
     if not app.notice.is_empty() { ui.text(app.notice, style: caution) }
   }))
+
+  if not is_row_shown { too_small_cover(app, report) }
 
   if app.opening() is some(opening) {
     help = if opening is :mark_leak(_) { "open as leaking" } else { "open" }
@@ -129,6 +136,29 @@ fn report_screen(edit app: App, report: Report) {
   })
 
   if app.printing is :asking | :declined { print_dialog(edit app, title) }
+}
+
+// This covers the item's screen, and takes the keys that would act on its list. The screen is still
+// laid out underneath, help line and all, which tells when there's room again, and keeps the list
+// scrolled as it was.
+fn too_small_cover(app: App, report: Report) {
+  var lines: List<Text> = [
+    "The terminal is too small to show the selected row.",
+    "Enlarge it, or press Esc to go back.",
+  ]
+  if report.leak_warning() is some(warning) { lines.push(warning) }
+  if not app.notice.is_empty() { lines.push(app.notice) }
+
+  ui.overlay(:top_left, width: :fill, height: :fill, () => {
+    ui.text(lines.join("\n"), style: caution)
+    ui.on_event(event => match event {
+      :key(:enter | :delete, _) => true
+      // A long route or tag can hide just one row, and whoever moved to it has to be able to move
+      // on.
+      :key(:up | :down | :page_up | :page_down | :home | :end, _) | :mouse(_) => not app.is_browsing
+      else => false
+    })
+  })
 }
 
 // What an event on an item's screen puts in a new search, if it starts one.
@@ -197,8 +227,10 @@ fn verdict(report: Report) {
   if drains == 0 { ui.text(no_drain_warning, style: caution) }
 }
 
-fn row_list(edit app: App, report: Report, width: Size) {
-  app.selected_row = ui.table_list(
+// Returns whether the selected row is in view, with the whole of its tag.
+fn row_list(edit app: App, report: Report, width: Size, height: Size) -> Bool {
+  var is_tag_whole = false
+  selected = ui.table_list(
     "rows",
     row_columns(app, report, width),
     report.rows.size,
@@ -208,12 +240,28 @@ fn row_list(edit app: App, report: Report, width: Size) {
       item = app.plant.items[row.item]
       match column {
         0 => ui.label("{row.role.label} ", style: style_of(row.role))
-        1 => ui.label("{item.tag} ", style: bold)
+        1 => if tag_cell(item.tag) and at == app.selected_row { is_tag_whole = true }
         2 => ui.text(item.description)
         else => ui.text(report.note(app.plant, row))
       }
     },
   )
+
+  if selected != app.selected_row { app.is_browsing = true }
+  app.selected_row = selected
+  is_tag_whole and height > 1  // The first line has the columns' titles.
+}
+
+// Returns whether the tag fits.
+fn tag_cell(tag: Str) -> Bool {
+  needed = tui.display_width(tag)
+  var fits = false
+  ui.with_size(width: :at_most(needed + 1), height: :fixed(1), (width, _) => {
+    ui.label(tag, style: bold)
+    fits = width >= needed
+  })
+
+  fits
 }
 
 // Shows how the pipes lead to the selected row, to be followed on a drawing.

@@ -578,7 +578,7 @@ fn says_too_small(frame: tui.Frame) -> Bool {
 
 test "on a terminal with no room for a row, Enter doesn't mark a valve" {
   var desk = Desk((80, each(4, 8)))
-  was_told = says_too_small(desk.press("p101a\r"))
+  was_told = says_too_small(desk.press("p101a\r{each("", "\r")}"))
   _ = desk.press("\r")
   expect selection(desk.resize((80, 24))).starts_with("CLOSE V-101 ")
   expect was_told
@@ -590,8 +590,6 @@ fn Desk.shows_selection(self, frame: tui.Frame) -> Bool {
   ui.highlighted_text(frame).lines().first() is some(line)
     and line.words().has(@app.plant.items[row.item].tag)
 }
-
-fn Desk.marks(self) -> Set<Id> { (@app.report else panic("an item is open")).job.marked_leaks }
 
 // Either the selected row is on the screen, or it says why not, and Enter and Delete do nothing.
 fn Desk.expect_no_blind_keys(edit self) {
@@ -636,8 +634,54 @@ test "enlarging the terminal brings the list back as it was, whatever was presse
   before = desk.press("p101a\r\r{down.repeat(3)}{up.repeat(3)}")
   expect selection(before).starts_with("LEAKING V-101") and listed(before, "CLOSE") == "V-102"
 
-  expect says_too_small(desk.resize((80, each(1, 4, 9))))
+  expect says_too_small(desk.resize((80, each(2, 4, 9))))
   _ = desk.press(each("\r", delete, up, down, home, end, page_up, page_down, wheel_down))
   after = desk.resize((80, 14))
   expect after.text() == before.text() and selection(after) == selection(before)
+}
+
+// The list widget may scroll at these sizes, so this is a list that needs no scrolling.
+test "so it does after a terminal of one row, or a very narrow one" {
+  var desk = Desk((80, 30))
+  before = desk.press("p101a\r\r")
+  expect says_too_small(desk.resize(each((80, 1), (16, 30))))
+  _ = desk.press(each("\r", delete, up, down, home, end, "\x1b[<65;5;12M", "\x1b[<0;5;12M"))
+  after = desk.resize((80, 30))
+  expect after.text() == before.text() and selection(after) == selection(before)
+}
+
+test "the arrows can leave a row that's hidden by its own long route" {
+  var file = "source S\nvalve NEAR\nvalve FAR\noutlet H\nequipment VESSEL-0\n"
+  for n in 1..10 {
+    file.add("equipment VESSEL-{n}\npipe VESSEL-{n - 1} -> VESSEL-{n}\n")
+  }
+
+  file.add("pipe S -> NEAR -> VESSEL-0\npipe VESSEL-9 -> FAR -> H\n")
+  var desk = desk_for(file, (80, 10))
+  expect selection(desk.press("vessel-0\r")).starts_with("CLOSE NEAR")
+  expect says_too_small(desk.press(down))
+  desk.expect_no_blind_keys()
+  expect selection(desk.press(each(up, down))).contains(" VESSEL-")
+}
+
+test "a screen that's too small still warns of described leaks, and says what a key did" {
+  var desk = desk_for(described_leaks_file, (80, 4))
+  frame = desk.press("p-1\r")
+  expect says_too_small(frame) and frame.text().contains(one_warning)
+
+  // The notice of the mark takes the last line that the list had.
+  desk = Desk((80, 9))
+  marked = desk.press("p101a\r\r")
+  expect says_too_small(marked) and marked.text().contains("V-101 is marked as leaking")
+}
+
+test "the keys that don't act on the list still work on a screen that's too small" {
+  var desk = Desk((80, 6))
+  expect says_too_small(desk.press("p101a\r"))
+  expect desk.press(escape).text().contains("Find: p101a")
+  expect desk.press("\re120").text().contains("Find: e120")
+  expect desk.press("\r{ctrl_p}").text().contains("Print the draft?")
+  expect says_too_small(desk.press(escape))
+  _ = desk.press(ctrl_q)
+  expect desk.session.has_quit()
 }

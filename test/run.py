@@ -33,6 +33,20 @@ for keys in ["py-101", "\x1b[200~py-101\r\x1b[201~"]:
     assert run([("p101a\r", "4 valves"), (keys, "Nothing matches."), (CTRL_Q, "")]) == 0
     assert Path("draft.txt").read_text() == ""
 
+# Enter marks nothing while the terminal is too small. The question shows that it has been read.
+program = Program(PLANT, "draft.txt")
+program.wait_for("Feed pump A")
+program.press("p101a\r")
+program.wait_for("4 valves")
+program.resize(4)
+program.wait_for("too small")
+program.press("\r" + CTRL_P)
+program.wait_for("Print the draft?")
+program.resize(24)
+program.wait_for("4 valves")
+program.press("y")
+assert program.finish() == 0 and "[ ]  V-101" in Path("draft.txt").read_text()
+
 # A draft that can't be written isn't a success.
 if Path("/dev/full").exists():
     assert run([(f"p101a\r{CTRL_P}y", "the draft wasn't printed")], "/dev/full") == 1

@@ -12,13 +12,17 @@ ESCAPE_CODE = re.compile(r"\x1b\[[0-9;?<>=]*[ -/]*[@-~]")
 CTRL_P, CTRL_Q = "\x10", "\x11"
 
 
+def set_rows(terminal, rows):
+    fcntl.ioctl(terminal, termios.TIOCSWINSZ, struct.pack("HHHH", rows, 100, 0, 0))
+
+
 class Program:
     def __init__(self, plant, output):
         """Starts `isolate PLANT > OUTPUT`."""
         program = os.environ["PROGRAM"]
         self.pid, self.terminal = pty.fork()
         if self.pid == 0:
-            fcntl.ioctl(0, termios.TIOCSWINSZ, struct.pack("HHHH", 24, 100, 0, 0))
+            set_rows(0, 24)
             os.dup2(os.open(output, os.O_WRONLY | os.O_CREAT | os.O_TRUNC, 0o644), 1)
             os.execve(program, [program, plant], {**os.environ, "TERM": "xterm"})
         self.drawn = b""
@@ -46,6 +50,10 @@ class Program:
     def press(self, keys):
         self.drawn = b""
         os.write(self.terminal, keys.encode())
+
+    def resize(self, rows):
+        self.drawn = b""
+        set_rows(self.terminal, rows)
 
     def finish(self):
         """Waits for the program to end, and returns its exit code."""
