@@ -1,32 +1,7 @@
 # Notes
 
 ## Open questions
-SPEC.md is a short brief. These are the readings that the program follows.
-
-- **What does it mean to "open" a valve that leaks?** It's taken as opening its row on the screen,
-  which marks it as leaking. The plant file can record a leak too. A mark lasts until the program
-  ends, and isn't written to the file.
-- **When does no boundary exist?** When the equipment is joined to a source *or an outlet* with no
-  sound valve between them. An outlet counts because a header or a sewer can flow back.
-- **Is "lose flow" wider than "lose its supply"?** The brief says both, so both are listed: what is
-  cut off from every source, and what is still fed but is left with no way out.
-- **Where does a draft print?** To standard output, as the program ends, so that it can be sent to a
-  file or a printer.
-- **Should a harmless quote be refused?** A line is refused if a quote leaves it unclear where the
-  description ends, as in `"2" leaking "Suction"`. That also refuses some harmless ones, such as
-  `"Pump "A" suction"`.
-- **Should the list of losses know about pumps and rates?** It goes by connections alone, so it can
-  miss an item whose flow would really stop. The alternative is to record pumps and small take-offs
-  in the plant file. These count as still flowing:
-  - A pump whose only way out is a small take-off, as P-101A's is when E-120 is isolated.
-  - An item on two-way pipes between two sources, as in `S1 <-> P1 <-> J <-> P2 <-> S2`.
-  - Two items side by side on two-way pipes, in a loop off a header that has lost its pump.
-- **Is circulating a way out?** Not in a closed loop that leads to no outlet, consumer or source. If
-  one of its branches is isolated, the pump and the other branches are all listed. The alternative is
-  to list nothing while a loop stays open, which would also pass a pump that has only its recycle.
-- **Can a consumer pass flow on?** It does, if a pipe's arrow leads out of it. So with `J <-> BURNER`,
-  a burner's second fuel counts as a supply for whatever else is on J. The alternative is to refuse
-  such a pipe, which would also refuse consumers that are recorded one after another on a main.
+None.
 
 ## Rules that must always hold
 1. Every recorded pipe path into the enclosed section crosses a valve on my list. That includes
@@ -45,6 +20,19 @@ SPEC.md is a short brief. These are the readings that the program follows.
    draft. The warning never changes which valves, drains and losses are listed.
 
 ## Other rules
+- Opening a valve's row marks it as leaking. A mark lasts until the program ends, and isn't written to
+  the plant file.
+- An outlet is live, since a header or a sewer can flow back. So there's no boundary if an item is
+  joined to a source or an outlet with no sound valve between them.
+- Both kinds of lost flow are listed: what is cut off from every source, and what is still fed but is
+  left with no way out.
+- The draft goes to standard output, as the program ends.
+- A line is refused if a quote leaves it unclear where the description ends, even where that's
+  harmless, as in `"Pump "A" suction"`.
+- Losses go by connections alone, with no pumps or rates.
+- Circulating in a closed loop isn't a way out. If the loop leads to no outlet, consumer or source,
+  and one of its branches is isolated, the pump and the other branches are all listed.
+- A consumer passes flow on where an arrow leads out of it, which includes `<->`.
 - A source or an outlet never has a boundary of its own. To work on a tank, record it as equipment,
   with a source that fills it.
 - Every valve at the section's edge is listed, even if nothing live is recorded beyond it.

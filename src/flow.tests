@@ -152,6 +152,58 @@ test "a pump in a loop off a header is dead-headed, unless another branch stays 
   expect lost_for(plant_file.parse(with_spare), "FILTER") == ("", "")
 }
 
+// README.md warns of the next three.
+test "an item on two-way pipes between two sources counts as still flowing" {
+  file = """
+    source S1
+    source S2
+    equipment P1
+    equipment P2
+    junction J
+    valve V
+    consumer C
+    pipe S1 <-> P1 <-> J <-> P2 <-> S2
+    pipe J -> V -> C
+    """
+  expect lost_for(plant_file.parse(file), "C") == ("", "")
+  expect lost_for(
+    plant_file.parse(file.replace("P1 <-> J <-> P2 <-> S2", "P1 -> J\npipe S2 -> P2 -> J")),
+    "C",
+  ) == ("", "P1 P2")
+}
+
+test "a consumer passes a supply on just if an arrow leads out of it" {
+  file = """
+    source GAS
+    source OIL
+    valve IN
+    equipment FILTER
+    valve OUT
+    junction J
+    consumer BURNER
+    consumer PILOT
+    pipe GAS -> IN -> FILTER -> OUT -> J <-> BURNER
+    pipe J -> PILOT
+    pipe OIL -> BURNER
+    """
+  expect lost_for(plant_file.parse(file), "FILTER") == ("", "")
+  expect lost_for(plant_file.parse(file.replace("<->", "->")), "FILTER") == ("PILOT", "")
+}
+
+test "circulating through another branch of a closed loop isn't a way out" {
+  plant = plant_file.parse("""
+    source TOP-UP
+    equipment P
+    valve IN
+    equipment E
+    valve OUT
+    equipment OTHER
+    pipe TOP-UP -> P -> IN -> E -> OUT -> P
+    pipe P -> OTHER -> P
+    """)
+  expect lost_for(plant, "E") == ("", "P OTHER")
+}
+
 test "coolers that could only be fed backward, from where they discharge, lose their flow" {
   plant = plant_file.parse("""
     source S
