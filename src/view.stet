@@ -53,6 +53,16 @@ pub fn show(edit app: App) {
       or (was_asked and ui.is_pressed(:char('y')) returned true)
   }
 
+  // The question about printing only comes up after Ctrl-P, and only its y confirms it.
+  claim if app.printing is :asking {
+    (old app).printing is :asking or ui.is_pressed(:char('p'), :ctrl) returned true
+  }
+
+  claim if app.printing is :confirmed and (old app).printing is not :confirmed {
+    was_asked = (old app).printing is :asking or ui.is_pressed(:char('p'), :ctrl) returned true
+    was_asked and ui.is_pressed(:char('y')) returned true
+  }
+
   ui.with_size((columns, rows) => {
     if ui.has_changed("size", "{columns}x{rows}") { app.is_browsing = false }
 
