@@ -10,18 +10,37 @@ None.
 3. If there's no boundary, I'm shown a real open path, and no draft is printed. If there is one, I'm
    never told that there isn't.
 4. I'm told of every drain inside the boundary, and never sent to one that's outside it.
-5. I'm told of everything that would lose its supply when those valves close.
+5. I'm told of everything that would lose its supply when those valves close, starting from today's
+   positions.
 6. The draft says what the screen says, with every leak that I've marked taken into account.
+   Every draft lists every switched valve.
 7. No statement in the plant file is ever skipped.
    If one can't be understood, the file is refused.
-8. Typing characters on an item's screen never changes a mark, prints a draft or ends the program.
-   Only my `y` to the question after Ctrl-P prints.
+8. Typing characters on an item's screen never changes a mark or a position, prints a draft or ends
+   the program. Only my `y` to the question after Ctrl-P prints.
 9. Every valve to close whose description has "leak" in it is warned of, on the screen and on the
    draft. The warning never changes which valves, drains and losses are listed.
+10. Switching a valve never changes the valves to close, the drains, the leaks or an open path.
+    Positions and leak marks never change each other.
+11. Opening just the valves that a note offers does keep that item supplied. None is on the boundary,
+    inside it, or switched to closed.
 
 ## Other rules
 - Opening a valve's row marks it as leaking. A mark lasts until the program ends, and isn't written to
   the plant file.
+- A valve is *switched* while it's out of its recorded position. One that's switched twice is as it
+  was recorded, so if it's normally closed, it can be offered again.
+- After Ctrl-T the same row is selected. If that has gone, it's the valve's first row, or else the
+  top row. In the search, what Ctrl-T said stays until the search changes or an item is opened.
+- Both kinds of loss are worked out as if the plant file recorded today's positions. A boundary valve
+  that's closed today is still a valve to close.
+- An item that would lose its supply is offered the fewest valves that would keep it fed, if that's
+  four or fewer, in the order of flow. Of equally few, any one set will do. Only valves that are
+  normally closed, and still closed, are offered, whether or not they leak.
+- Each item's offer is worked out by itself, and is only about its supply. It doesn't remove the
+  loss, or promise a way out. Nothing is offered for an item that's listed as having no way out.
+- Where there's a boundary, the `COULD OPEN` rows and then the `TODAY` rows follow the losses, each in
+  the plant file's order. The draft leaves out either heading if it has no valves.
 - An outlet is live, since a header or a sewer can flow back. So there's no boundary if an item is
   joined to a source or an outlet with no sound valve between them.
 - Both kinds of lost flow are listed: what is cut off from every source, and what is still fed but is
@@ -38,7 +57,7 @@ None.
 - Every valve at the section's edge is listed, even if nothing live is recorded beyond it.
 - A sound valve with the section on both sides is listed as inside, and not as one to close.
 - Of several open paths, a shortest one is shown.
-- A valve that's normally closed supplies nothing, even if it leaks.
+- A valve that's closed today supplies nothing, even if it leaks.
 - Equipment, consumers and outlets are listed as losing flow. Valves, drains and junctions aren't.
 - An item has "no way out" if it fed a boundary valve and its arrows would no longer lead to an
   outlet, a consumer or back to a source, or if it would be left in a new dead end. So has one that
@@ -48,7 +67,8 @@ None.
 - Text that's pasted on an item's screen is searched for whole, even if it begins with a space or a
   `/`. Its line breaks aren't taken for Enter.
 - There's room for the selected row if its first line is in view, with the whole of its tag. The
-  summary, the route, a notice and the help line all get their room first.
+  summary, the route, a notice and the help line all get their room first. With no room, Ctrl-T
+  does nothing. That goes for the search too, though it doesn't say that it's too small.
 - While the terminal is too small, the arrows and the mouse leave the selection where it is, unless
   they led to the row that doesn't fit. Esc, typing, Ctrl-P and Ctrl-Q still work. After a terminal
   that was very narrow, or had one row, the list may be scrolled differently around the same selection.
