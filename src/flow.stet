@@ -1,5 +1,5 @@
 // What else would lose its flow if a set of valves were closed. Unlike isolation, this follows the
-// arrows, and stops at valves that are normally closed.
+// arrows, and stops at valves that are closed already.
 import graph { Dominators, Graph }
 import ./isolation { Section }
 import ./plant { Id, Plant }
@@ -13,34 +13,36 @@ pub data Losses {
   dead_headed: List<Id>,
 }
 
-pub fn losses(plant: Plant, section: Section) -> Losses {
+// `closed` has the valves that are closed today, before the job begins.
+pub fn losses(plant: Plant, closed: [Id], section: Section) -> Losses {
   claim every id in 0..plant.items.size {
-    result.unsupplied.has(id) == loses_supply(plant, section, id)
+    result.unsupplied.has(id) == loses_supply(plant, closed, section, id)
   }
 
   claim every id in 0..plant.items.size {
-    if loses_way_out(plant, section, id) { result.dead_headed.has(id) }
+    if loses_way_out(plant, closed, section, id) { result.dead_headed.has(id) }
   }
 
   claim every id in result.unsupplied { id < plant.items.size }
-  claim every id in result.dead_headed { stays_supplied(plant, section, id) }
+  claim every id in result.dead_headed { stays_supplied(plant, closed, section, id) }
 
+  closed_after = closed + section.boundary
   sources = plant.ids().filter(id => plant.items[id].kind is :source)
-  is_fed_now = reach(plant, [], :downstream, sources)
-  is_fed_after = reach(plant, section.boundary, :downstream, sources)
+  is_fed_now = reach(plant, closed, :downstream, sources)
+  is_fed_after = reach(plant, closed_after, :downstream, sources)
 
   destinations = plant.ids().filter(id => plant.items[id].kind.takes_flow)
-  leads_to_boundary = reach(plant, [], :upstream, section.boundary)
-  has_way_out_after = reach(plant, section.boundary, :upstream, destinations)
+  leads_to_boundary = reach(plant, closed, :upstream, section.boundary)
+  has_way_out_after = reach(plant, closed_after, :upstream, destinations)
 
   // Along two-way pipes, the way in passes for a way out, so look for new dead ends as well.
-  was_on_through_route = through_routes(plant, [])
-  is_on_through_route = through_routes(plant, section.boundary)
+  was_on_through_route = through_routes(plant, closed)
+  is_on_through_route = through_routes(plant, closed_after)
 
   // That ignores the arrows, so also ask whether flow could still pass. Until the boundary is
   // closed, whatever gets to it counts as flow, even if it only fills a vessel.
-  could_pass = can_pass(plant, is_fed_now, [], destinations + section.boundary)
-  can_pass_after = can_pass(plant, is_fed_after, section.boundary, destinations)
+  could_pass = can_pass(plant, is_fed_now, closed, destinations + section.boundary)
+  can_pass_after = can_pass(plant, is_fed_after, closed_after, destinations)
 
   inside = Set.of(section.inside)
   others = plant.ids().filter(id => not plant.items[id].kind.is_fitting and not inside.has(id))
@@ -52,19 +54,17 @@ pub fn losses(plant: Plant, section: Section) -> Losses {
   }
 
   prove every id in 0..plant.items.size { others.has(id) == is_served_outside(plant, section, id) }
-  prove every id in 0..plant.items.size { is_fed_now[id] == is_supplied(plant, [], id) }
+  prove every id in 0..plant.items.size { is_fed_now[id] == is_supplied(plant, closed, id) }
+  prove every id in 0..plant.items.size { is_fed_after[id] == is_supplied(plant, closed_after, id) }
+
   prove every id in 0..plant.items.size {
-    is_fed_after[id] == is_supplied(plant, section.boundary, id)
+    has_way_out_after[id] == has_way_out(plant, closed_after, id)
   }
 
   prove every id in 0..plant.items.size {
-    has_way_out_after[id] == has_way_out(plant, section.boundary, id)
-  }
-
-  prove every id in 0..plant.items.size {
-    if loses_way_out(plant, section, id) { leads_to_boundary[id] }
+    if loses_way_out(plant, closed, section, id) { leads_to_boundary[id] }
   } by {
-    a_lost_way_out_met_a_shut_valve(plant, section.boundary, id)
+    a_lost_way_out_met_a_shut_valve(plant, closed, section.boundary, id)
   }
 
   Losses {
@@ -134,7 +134,7 @@ fn pipe_node(plant: Plant, index: Size) -> Size { plant.items.size + index }
 fn root_node(plant: Plant) -> Size { plant.items.size + plant.pipes.size }
 
 // The rules below are written from the brief, and share no helper with the code above. Each is
-// about the plant in normal running, but with the valves in `shut` closed as well.
+// about the plant with just the valves in `shut` closed, or with those in `closed` before the job.
 
 spec fn is_supplied(plant: Plant, shut: [Id], id: Id) -> Bool {
   any source in 0..plant.items.size {
@@ -156,32 +156,32 @@ spec fn is_served_outside(plant: Plant, section: Section, id: Id) -> Bool {
     and not section.inside.has(id)
 }
 
-pub spec fn loses_supply(plant: Plant, section: Section, id: Id) -> Bool {
+pub spec fn loses_supply(plant: Plant, closed: [Id], section: Section, id: Id) -> Bool {
   is_served_outside(plant, section, id)
-    and is_supplied(plant, [], id)
-    and not is_supplied(plant, section.boundary, id)
+    and is_supplied(plant, closed, id)
+    and not is_supplied(plant, closed + section.boundary, id)
 }
 
-pub spec fn stays_supplied(plant: Plant, section: Section, id: Id) -> Bool {
-  is_served_outside(plant, section, id) and is_supplied(plant, section.boundary, id)
+pub spec fn stays_supplied(plant: Plant, closed: [Id], section: Section, id: Id) -> Bool {
+  is_served_outside(plant, section, id) and is_supplied(plant, closed + section.boundary, id)
 }
 
 // This is the harm of leaving a pump running against closed valves.
-pub spec fn loses_way_out(plant: Plant, section: Section, id: Id) -> Bool {
-  stays_supplied(plant, section, id)
-    and has_way_out(plant, [], id)
-    and not has_way_out(plant, section.boundary, id)
+pub spec fn loses_way_out(plant: Plant, closed: [Id], section: Section, id: Id) -> Bool {
+  stays_supplied(plant, closed, section, id)
+    and has_way_out(plant, closed, id)
+    and not has_way_out(plant, closed + section.boundary, id)
 }
 
-proof fn a_lost_way_out_met_a_shut_valve(plant: Plant, shut: [Id], id: Id) {
-  require has_way_out(plant, [], id), not has_way_out(plant, shut, id)
-  claim is_reached(plant, [], :upstream, shut, id)
+proof fn a_lost_way_out_met_a_shut_valve(plant: Plant, shut: [Id], more: [Id], id: Id) {
+  require has_way_out(plant, shut, id), not has_way_out(plant, shut + more, id)
+  claim is_reached(plant, shut, :upstream, more, id)
 
   prove every end in 0..plant.items.size {
-    if leads(plant, [], :upstream, end, id) {
-      leads(plant, shut, :upstream, end, id) or is_reached(plant, [], :upstream, shut, id)
+    if leads(plant, shut, :upstream, end, id) {
+      leads(plant, shut + more, :upstream, end, id) or is_reached(plant, shut, :upstream, more, id)
     }
   } by {
-    only_a_valve_on_the_way_cuts_off(plant, shut, :upstream, end, id)
+    only_a_valve_on_the_way_cuts_off(plant, shut, more, :upstream, end, id)
   }
 }

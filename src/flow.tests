@@ -2,13 +2,14 @@ import random
 import ./isolation { Job }
 import ./plant { Pipe }
 import ./plant_file
-import ./samples { feed_unit, id_of, random_plant, random_valid_plant, tags_of }
+import ./samples { feed_unit, id_of, random_plant, random_valid_plant, random_valves, tags_of }
 
 // Returns the tags of what loses its supply, and of what's dead-headed.
-fn lost_for(plant: Plant, target: Str) -> (Text, Text) {
+fn lost_for(plant: Plant, target: Str, switched: [Str] = []) -> (Text, Text) {
   :enclosed(section) = isolation.isolate(plant, Job { target: id_of(plant, target) })
     else panic("{target} has no boundary")
-  lost = losses(plant, section)
+  closed = plant.closed_valves(Set.of(switched.map(tag => id_of(plant, tag))))
+  lost = losses(plant, closed, section)
   (tags_of(plant, lost.unsupplied), tags_of(plant, lost.dead_headed))
 }
 
@@ -18,6 +19,12 @@ test "the other pump keeps the reactor fed" {
 
 test "a bypass that's normally closed doesn't keep anything fed" {
   expect lost_for(feed_unit(), "E-120") == ("R-130 PH-1", "ST-101B P-101B")
+}
+
+test "one that's open today does" { expect lost_for(feed_unit(), "E-120", ["V-122"]) == ("", "") }
+
+test "with the other pump shut in, the reactor loses its feed, and that pump isn't listed" {
+  expect lost_for(feed_unit(), "P-101A", ["V-111"]) == ("AN-104 E-120 R-130 PH-1", "")
 }
 
 test "a ring main feeds from its other side, but a pipe with an arrow doesn't flow backward" {
@@ -322,7 +329,7 @@ test "whatever flow could pass through before, and couldn't after, is listed" (s
   now = plant.ids().filter(id => plant.items[id].is_closed)
   for target in plant.ids() {
     :enclosed(section) = isolation.isolate(plant, Job { target }) else continue
-    lost = losses(plant, section)
+    lost = losses(plant, now, section)
     moving_after = model_moving(plant, now + section.boundary, [])
     for id in model_moving(plant, now, section.boundary).difference(moving_after) {
       is_served = plant.items[id].kind is :equipment | :consumer | :outlet
@@ -350,12 +357,24 @@ test "and where many pipes are two-way" (seed: u64) {
   expect_model_losses(random_mixed_plant(edit rng), Set())
 }
 
-fn expect_model_losses(plant: Plant, marked_leaks: Set<Id>) {
-  now = plant.ids().filter(id => plant.items[id].is_closed)
+test "and from any positions of the valves" (seed: u64) {
+  var rng = random.new(seed)
+  plant = if rng.below(2) == 0 {
+    random_mixed_plant(edit rng)
+  } else {
+    random_valid_plant(edit rng)
+  }
+
+  expect_model_losses(plant, random_valves(edit rng, plant), random_valves(edit rng, plant))
+}
+
+fn expect_model_losses(plant: Plant, marked_leaks: Set<Id>, switched: Set<Id> = Set()) {
+  recorded = Set.of(plant.ids().filter(id => plant.items[id].is_closed))
+  now = recorded.difference(switched).union(switched.difference(recorded)).keys()
   for target in plant.ids() {
     :enclosed(section) = isolation.isolate(plant, Job { target, marked_leaks }) else continue
     after = now + section.boundary
-    lost = losses(plant, section)
+    lost = losses(plant, plant.closed_valves(switched), section)
     stopped = model_moving(plant, now, section.boundary).difference(model_moving(plant, after, []))
     for id, item in plant.items {
       is_unsupplied = lost.unsupplied.has(id)

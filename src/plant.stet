@@ -83,6 +83,18 @@ pub fn Plant.connect(edit self, pipe: Pipe) {
 
 pub fn Plant.ids(self) -> List<Id> { List.filled_by(@items.size, id => id) }
 
+// The valves that are closed, if those in `switched` are out of their recorded positions.
+pub fn Plant.closed_valves(self, switched: Set<Id>) -> List<Id> {
+  claim every id: Id { result.has(id) == is_closed_today(self, switched, id) }
+
+  @ids().filter(id => @items[id].is_closed != switched.has(id))
+}
+
+pub spec fn is_closed_today(plant: Plant, switched: Set<Id>, id: Id) -> Bool {
+  id < plant.items.size
+    and if switched.has(id) { not plant.items[id].is_closed } else { plant.items[id].is_closed }
+}
+
 // Has an edge for each way that a pipe flows, whatever valves are closed.
 pub fn Plant.flow_graph(self) -> Graph {
   var downstream = List.filled(@items.size, List<Int>())

@@ -7,7 +7,7 @@ part proofs/reach
 pub type Direction = downstream | upstream
 
 // Flags each item that a start can send flow to, or for `upstream`, that can send flow to a start.
-// `shut` has the valves that are closed besides those that normally are.
+// `shut` has every valve that's closed, whatever the plant file records.
 pub fn reach(plant: Plant, shut: [Id], direction: Direction, starts: [Id]) -> List<Bool> {
   claim result.size == plant.items.size
   claim every id in 0..plant.items.size {
@@ -44,7 +44,7 @@ pub fn open_flags(plant: Plant, shut: [Id]) -> List<Bool> {
   claim result.size == plant.items.size
   claim every id in 0..plant.items.size { result[id] == lets_flow(plant, shut, id) }
 
-  var is_open = plant.items.map(item => not item.is_closed)
+  var is_open = List.filled(plant.items.size, true)
   for valve in shut { is_open[valve] = false }
 
   is_open
@@ -115,7 +115,7 @@ fn flags_of(size: Size, ids: [u32]) -> List<Bool> {
 // The rules below share no helper with the code above.
 
 pub spec fn lets_flow(plant: Plant, shut: [Id], id: Id) -> Bool {
-  0 <= id < plant.items.size and not plant.items[id].is_closed and not shut.has(id)
+  0 <= id < plant.items.size and not shut.has(id)
 }
 
 // Whether a pipe flows from one item to the other.

@@ -1,7 +1,7 @@
 // What the operator is told about one job. The screen and the draft both show this.
 import ./flow
 import ./isolation { Job, Outcome, Section }
-import ./plant { Id, Plant }
+import ./plant { Id, Plant, is_closed_today }
 
 // Why an item is listed. The screen puts `label` on each row, and the draft has `heading`.
 pub table Role | label: Str   | heading: Str {
@@ -18,6 +18,11 @@ pub data Row { role: Role, item: Id }
 
 pub type Report {
   pub readonly job: Job,
+  // The valves that are out of their recorded positions. They're no part of the job, since they
+  // mustn't have any say in its boundary.
+  pub readonly switched: Set<Id>,
+  // Every valve that's closed today.
+  closed: List<Id>,
   pub readonly outcome: Outcome,
   pub readonly rows: List<Row>,
   // How many of the valves to close have a description that mentions a leak.
@@ -26,20 +31,22 @@ pub type Report {
 
 pub const no_drain_warning = "No drain is recorded inside the boundary."
 
-pub fn Report.new(plant: Plant, job: Job) -> Report {
+pub fn Report.new(plant: Plant, job: Job, switched: Set<Id> = Set()) -> Report {
   require job.target < plant.items.size
 
-  claim identical(result.job, job)
+  claim identical(result.job, job) and identical(result.switched, switched)
   claim result.is_true_of(plant)
   claim result.warned_valves == result.rows.count(row => needs_warning(plant, row))
 
+  closed = plant.closed_valves(switched)
   outcome = isolation.isolate(plant, job)
   rows = match outcome {
-    :enclosed(section) => section_rows(plant, job, section)
+    :enclosed(section) => section_rows(plant, job, closed, section)
     :open(path) => rows_of(:open_path, path)
   }
 
-  Report { job, outcome, rows, warned_valves: rows.count(row => is_warned_of(plant, row)) }
+  warned_valves = rows.count(row => is_warned_of(plant, row))
+  Report { job, switched, closed, outcome, rows, warned_valves }
 }
 
 // A description can't settle whether a valve leaks today, so the valve still counts as sound.
@@ -47,8 +54,8 @@ fn is_warned_of(plant: Plant, row: Row) -> Bool {
   row.role is :boundary and plant.items[row.item].description.lower_ascii().contains("leak")
 }
 
-fn section_rows(plant: Plant, job: Job, section: Section) -> List<Row> {
-  claim lists_section(plant, job, section, result)
+fn section_rows(plant: Plant, job: Job, closed: [Id], section: Section) -> List<Row> {
+  claim lists_section(plant, job, closed, section, result)
 
   drains = section.inside.filter(id => plant.items[id].kind is :drain)
   leaks = section.inside.filter(id => job.is_leaking(plant, id))
@@ -58,7 +65,7 @@ fn section_rows(plant: Plant, job: Job, section: Section) -> List<Row> {
       and not job.is_leaking(plant, id)
   })
 
-  lost = flow.losses(plant, section)
+  lost = flow.losses(plant, closed, section)
 
   rows = rows_of(:boundary, section.boundary)
     + rows_of(:leak, leaks)
@@ -133,8 +140,9 @@ pub fn Report.note(self, plant: Plant, row: Row) -> Text {
 
 pub spec fn Report.is_true_of(self, plant: Plant) -> Bool {
   match @outcome {
-    :enclosed(section) =>
-      isolation.encloses(plant, @job, section) and lists_section(plant, @job, section, @rows)
+    :enclosed(section) => isolation.encloses(plant, @job, section)
+      and (every id: Id { @closed.has(id) == is_closed_today(plant, @switched, id) })
+      and lists_section(plant, @job, @closed, section, @rows)
     :open(path) => isolation.is_open_path(plant, @job, path) and lists_path(path, @rows)
   }
 }
@@ -146,17 +154,17 @@ spec fn lists_path(path: [Id], rows: [Row]) -> Bool {
 }
 
 // Every row that's due is there. The only others are for new dead ends, which are only tested.
-spec fn lists_section(plant: Plant, job: Job, section: Section, rows: [Row]) -> Bool {
+spec fn lists_section(plant: Plant, job: Job, closed: [Id], section: Section, rows: [Row]) -> Bool {
   (every row: Row {
-    if is_due(plant, job, section, row) { rows.has(row) }
+    if is_due(plant, job, closed, section, row) { rows.has(row) }
   })
     and every row in rows {
-      is_due(plant, job, section, row)
-        or (row.role is :dead_headed and flow.stays_supplied(plant, section, row.item))
+      is_due(plant, job, closed, section, row)
+        or (row.role is :dead_headed and flow.stays_supplied(plant, closed, section, row.item))
     }
 }
 
-spec fn is_due(plant: Plant, job: Job, section: Section, row: Row) -> Bool {
+spec fn is_due(plant: Plant, job: Job, closed: [Id], section: Section, row: Row) -> Bool {
   id = row.item
   is_inside = id < plant.items.size and section.inside.has(id)
   match row.role {
@@ -167,8 +175,8 @@ spec fn is_due(plant: Plant, job: Job, section: Section, row: Row) -> Bool {
       and id != job.target
       and plant.items[id].kind is not :drain | :junction
       and not is_known_to_leak(plant, job, id)
-    :unsupplied => flow.loses_supply(plant, section, id)
-    :dead_headed => flow.loses_way_out(plant, section, id)
+    :unsupplied => flow.loses_supply(plant, closed, section, id)
+    :dead_headed => flow.loses_way_out(plant, closed, section, id)
     :open_path => false
   }
 }

@@ -73,6 +73,10 @@ pub fn random_valid_plant(edit rng: random.Rng) -> Plant {
   plant
 }
 
+pub fn random_valves(edit rng: random.Rng, plant: Plant) -> Set<Id> {
+  Set.of(plant.ids().filter(id => plant.items[id].kind is :valve and rng.below(4) == 0))
+}
+
 pub fn pick<T: Copy>(edit rng: random.Rng, choices: [T]) -> T { choices[rng.below(choices.size)] }
 
 type Sketch { items: List<Item> = [], pipes: List<Pipe> = [] }

@@ -101,24 +101,27 @@ proof fn reached_is_flagged(
   claim flags[id]
 }
 
-// If shutting some valves cuts a route, then the rest of that route leads on from one of them.
+// If shutting some more valves cuts a route, then the rest of that route leads on from one of them.
 pub proof fn only_a_valve_on_the_way_cuts_off(
   plant: Plant,
   shut: [Id],
+  more: [Id],
   direction: Direction,
   start: Id,
   end: Id,
 ) {
-  require leads(plant, [], direction, start, end)
-  claim leads(plant, shut, direction, start, end) or is_reached(plant, [], direction, shut, end)
+  require leads(plant, shut, direction, start, end)
+  claim leads(plant, shut + more, direction, start, end)
+    or is_reached(plant, shut, direction, more, end)
 
   prove every route: Route {
-    if is_route(plant, [], direction, start, end, route.ids) {
-      leads(plant, shut, direction, start, end) or is_reached(plant, [], direction, shut, end)
+    if is_route(plant, shut, direction, start, end, route.ids) {
+      leads(plant, shut + more, direction, start, end)
+        or is_reached(plant, shut, direction, more, end)
     }
   } by {
-    if route.ids.find_where(id => shut.has(id)) is some(at) {
-      route_leads(plant, [], direction, route.ids[at], end, Route { ids: route.ids[at..] })
+    if route.ids.find_where(id => more.has(id)) is some(at) {
+      route_leads(plant, shut, direction, route.ids[at], end, Route { ids: route.ids[at..] })
     }
   }
 }
