@@ -5,7 +5,15 @@ import unicode
 import ./plant { Plant }
 import ./report { Report, Role, no_drain_warning }
 
-const printed_roles: List<Role> = [:boundary, :leak, :drain, :inside, :unsupplied, :dead_headed]
+const printed_roles: List<Role> = [
+  :today,
+  :boundary,
+  :leak,
+  :drain,
+  :inside,
+  :unsupplied,
+  :dead_headed,
+]
 
 // There's no draft for a job that has no boundary.
 pub fn text(plant: Plant, report: Report, file_name: Str, now: Moment) -> Text? {
@@ -26,14 +34,14 @@ pub fn text(plant: Plant, report: Report, file_name: Str, now: Moment) -> Text? 
 
     """
   footer = "Checked against drawing: ______________  By: ______________  Date: __________\n"
-  groups = printed_roles.map(role => group(plant, report, role))
+  groups = printed_roles.filter_map(role => group(plant, report, role))
   warning = if report.leak_warning() is some(line) { "{line}\n\n" } else { "" }
   "{header}\n{warning}{groups.join("\n")}\n{footer}"
 }
 
-fn group(plant: Plant, report: Report, role: Role) -> Text {
-  // A reviewer ticks off the valves and the drains.
-  margin = if role is :boundary | :drain { "  [ ]" } else { "     " }
+fn group(plant: Plant, report: Report, role: Role) -> Text? {
+  // A reviewer ticks off the positions, the valves and the drains.
+  margin = if role is :today | :boundary | :drain { "  [ ]" } else { "     " }
   cells: List<List<Text>> = report.rows.filter(row => row.role == role).map(row => {
     item = plant.items[row.item]
     [margin, item.tag, item.description, report.note(plant, row)]
@@ -43,5 +51,6 @@ fn group(plant: Plant, report: Report, role: Role) -> Text {
     return "{role.heading} ({cells.size})\n{unicode.format_table(cells, [])}"
   }
 
+  if role is :today { return none }
   "{role.heading}\n  {if role is :drain { no_drain_warning } else { "None." }}\n"
 }

@@ -1,10 +1,11 @@
 import ./isolation { Job }
 import ./samples { feed_unit, id_of }
 
-fn draft_for(target: Str, leaks: [Str] = []) -> Text? {
+fn draft_for(target: Str, leaks: [Str] = [], switched: [Str] = []) -> Text? {
   plant = feed_unit()
   marked_leaks = Set.of(leaks.map(tag => id_of(plant, tag)))
-  report = Report(plant, Job { target: id_of(plant, target), marked_leaks })
+  job = Job { target: id_of(plant, target), marked_leaks }
+  report = Report(plant, job, Set.of(switched.map(tag => id_of(plant, tag))))
   text(plant, report, "feed-unit.plant", Moment.from_ms(1_799_488_923_456))
 }
 
@@ -57,6 +58,23 @@ test "a draft names a recorded leak, and what's dead-headed" {
   expect draft_for("P-101B") is some(page)
     and page.contains("V-112  Pump B discharge  recorded as leaking")
   expect draft_for("E-120") is some(page) and page.contains("no way out (2)\n       ST-101B")
+}
+
+test "a draft begins with every switched valve, in the plant file's order" {
+  lists = """
+    It isn't a permit to work.
+
+    Positions to confirm first (3)
+      [ ]  V-101  Pump A suction         closed today
+      [ ]  V-103  Pump A warm-up bypass  normally closed; open today
+      [ ]  V-122  Cooler bypass          normally closed; open today
+
+    Valves to close (4)
+      [ ]  V-101  Pump A suction         closed today; between J-1 and ST-101A
+      [ ]  V-103  Pump A warm-up bypass  normally closed; open today; between J-4 and J-2
+    """
+  expect draft_for("P-101A", switched: ["V-122", "V-101", "V-103"]) is some(page)
+    and page.contains(lists)
 }
 
 test "a draft warns of a section that can't be drained" {

@@ -33,6 +33,16 @@ pub fn Item.title(self) -> Text {
   if @description.is_empty() { @tag } else { "{@tag} ({@description})" }
 }
 
+// What to say of a valve's position. That's nothing if it's open, as recorded.
+pub fn Item.position_facts(self, is_switched: Bool) -> List<Text> {
+  match (@is_closed, is_switched) {
+    (false, false) => []
+    (false, true) => ["closed today"]
+    (true, false) => ["normally closed"]
+    (true, true) => ["normally closed", "open today"]
+  }
+}
+
 // In normal running, the flow goes from `from` to `to`, or either way if `is_two_way`.
 pub data Pipe { from: Id, to: Id, is_two_way: Bool = false }
 

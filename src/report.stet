@@ -11,6 +11,7 @@ pub table Role | label: Str   | heading: Str {
   inside       | "INSIDE"     | "Also inside the boundary"
   unsupplied   | "NO SUPPLY"  | "Would lose its supply"
   dead_headed  | "NO WAY OUT" | "Would still be fed, but with no way out"
+  today        | "TODAY"      | "Positions to confirm first"
   open_path    | "OPEN PATH"  | "Open path"
 }
 
@@ -41,7 +42,8 @@ pub fn Report.new(plant: Plant, job: Job, switched: Set<Id> = Set()) -> Report {
   closed = plant.closed_valves(switched)
   outcome = isolation.isolate(plant, job)
   rows = match outcome {
-    :enclosed(section) => section_rows(plant, job, closed, section)
+    :enclosed(section) =>
+      section_rows(plant, job, closed, section) + rows_of(:today, switched.keys().sorted())
     :open(path) => rows_of(:open_path, path)
   }
 
@@ -56,6 +58,7 @@ fn is_warned_of(plant: Plant, row: Row) -> Bool {
 
 fn section_rows(plant: Plant, job: Job, closed: [Id], section: Section) -> List<Row> {
   claim lists_section(plant, job, closed, section, result)
+  claim every row in result { row.role is not :today }
 
   drains = section.inside.filter(id => plant.items[id].kind is :drain)
   leaks = section.inside.filter(id => job.is_leaking(plant, id))
@@ -118,7 +121,7 @@ pub fn Report.note(self, plant: Plant, row: Row) -> Text {
   ends = plant.neighbors[row.item].map(end => plant.items[end].tag[..])
   var facts = List<Text>()
   if is_warned_of(plant, row) { facts.push("description mentions a leak") }
-  if item.is_closed { facts.push("normally closed") }
+  facts.append(item.position_facts(@switched.has(row.item)))
   if item.is_leaking { facts.push("recorded as leaking") }
   if @job.marked_leaks.has(row.item) { facts.push("marked as leaking") }
 
@@ -143,6 +146,9 @@ pub spec fn Report.is_true_of(self, plant: Plant) -> Bool {
     :enclosed(section) => isolation.encloses(plant, @job, section)
       and (every id: Id { @closed.has(id) == is_closed_today(plant, @switched, id) })
       and lists_section(plant, @job, @closed, section, @rows)
+      and every id: Id {
+        @rows.has(Row { role: :today, item: id }) == @switched.has(id)
+      }
     :open(path) => isolation.is_open_path(plant, @job, path) and lists_path(path, @rows)
   }
 }
@@ -153,7 +159,8 @@ spec fn lists_path(path: [Id], rows: [Row]) -> Bool {
     and every at, row in rows { row.role is :open_path and row.item == path[at] }
 }
 
-// Every row that's due is there. The only others are for new dead ends, which are only tested.
+// Every row that's due is there. The only others are for new dead ends, which are only tested, and
+// for positions, which have their own rule.
 spec fn lists_section(plant: Plant, job: Job, closed: [Id], section: Section, rows: [Row]) -> Bool {
   (every row: Row {
     if is_due(plant, job, closed, section, row) { rows.has(row) }
@@ -161,6 +168,7 @@ spec fn lists_section(plant: Plant, job: Job, closed: [Id], section: Section, ro
     and every row in rows {
       is_due(plant, job, closed, section, row)
         or (row.role is :dead_headed and flow.stays_supplied(plant, closed, section, row.item))
+        or row.role is :today
     }
 }
 
@@ -177,7 +185,7 @@ spec fn is_due(plant: Plant, job: Job, closed: [Id], section: Section, row: Row)
       and not is_known_to_leak(plant, job, id)
     :unsupplied => flow.loses_supply(plant, closed, section, id)
     :dead_headed => flow.loses_way_out(plant, closed, section, id)
-    :open_path => false
+    :today | :open_path => false
   }
 }
 

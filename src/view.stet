@@ -11,6 +11,7 @@ const bold = Style { bold: true }
 const dim = Style { dim: true }
 const good = Style { color: :green, bold: true }
 const caution = Style { color: :yellow, bold: true }
+const today = Style { color: :magenta, bold: true }
 const danger = Style { color: :red, bold: true }
 
 table style_of(role: Role) -> Style {
@@ -19,6 +20,7 @@ table style_of(role: Role) -> Style {
   :drain                      => Style { color: :cyan, bold: true }
   :inside                     => Style {}
   :unsupplied or :dead_headed => caution
+  :today                      => today
 }
 
 const match_columns = [
