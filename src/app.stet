@@ -26,12 +26,15 @@ pub type App {
   trail: List<Id> = [],
   // A valve leaks whichever item is open, so these last until the operator unmarks them.
   marked_leaks: Set<Id> = Set(),
+  // The valves that are out of their recorded positions. These hold for every item too.
+  switched: Set<Id> = Set(),
   // What the latest key did, where the rows don't make that plain.
   pub readonly notice: Text = "",
   pub printing: Printing = :not_asked,
 }
-  // What's on show always takes every marked leak into account.
+  // What's on show always takes every marked leak and every position into account.
   claim if @report is some(shown) { identical(shown.job.marked_leaks, @marked_leaks) }
+  claim if @report is some(shown) { identical(shown.switched, @switched) }
   // It's also a true report on the plant that was loaded, which never changes.
   claim if @report is some(shown) { shown.is_true_of(@plant) }
   claim every method { identical(@plant, old @plant) }
@@ -43,6 +46,9 @@ pub type App {
   claim every method except [open_selection, set_mark] {
     every valve in @marked_leaks { (old @marked_leaks).has(valve) }
   }
+  // Only isolating valves are switched, and nothing else that the operator does changes a position.
+  claim every id in @switched { id < @plant.items.size and @plant.items[id].kind is :valve }
+  claim every method except [switch_selection] { identical(@switched, old @switched) }
 
 pub fn App.new(take plant: Plant) -> App {
   index = Index(plant)
@@ -64,12 +70,18 @@ pub fn App.selection(self) -> Row? {
   if @report is some(report) { report.rows.get(@selected_row) } else { none }
 }
 
+// The item that Enter or Delete would act on.
+fn App.item_to_act_on(self) -> Id? {
+  row = try @selection()
+  if row.role is :today { none } else { row.item }
+}
+
 // What opening the selected row would do. Nothing here unmarks a leak, so pressing a key twice can
 // never shrink the boundary.
 pub type Opening = mark_leak(Id) | show(Id)
 
 pub fn App.opening(self) -> Opening? {
-  id = (try @selection()).item
+  id = try @item_to_act_on()
   job = try @report?.job
   if id == job.target { return none }
   if @plant.items[id].kind is not :valve { return :show(id) }
@@ -98,12 +110,15 @@ pub fn App.open_selection(edit self) {
 
 // A leak that's in the plant file isn't a mark, and can't be taken back here.
 pub fn App.selected_mark(self) -> Id? {
-  id = (try @selection()).item
+  id = try @item_to_act_on()
   if @marked_leaks.has(id) { id } else { none }
 }
 
 pub fn App.unmark_selection(edit self) {
-  claim if (old self).selection() is some(row) { not @marked_leaks.has(row.item) }
+  claim if (old self).selection() is some(row) and row.role is not :today {
+    not @marked_leaks.has(row.item)
+  }
+
   claim every valve in old @marked_leaks {
     @marked_leaks.has(valve) or (old self).selection()?.item == valve
   }
@@ -119,6 +134,25 @@ fn App.set_mark(edit self, target: Id, valve: Id, is_marked: Bool) {
   if is_marked { @marked_leaks.add(valve) } else { _ = @marked_leaks.swap_remove(valve) }
   @show(target)
   @select(valve)
+}
+
+pub fn App.switch_selection(edit self) {
+  row = @selection() else return
+  target = @report?.job.target else return
+  item = @plant.items[row.item]
+  if item.kind is not :valve {
+    @notice = "{item.tag} isn't an isolating valve."
+    return
+  }
+
+  @report = none  // It's about to be out of date.
+  if not @switched.swap_remove(row.item) { @switched.add(row.item) }
+  @show(target)
+  @select(row.item)
+  if @report is some(report) and report.rows.find(row) is some(at) { @selected_row = at }
+
+  is_closed = item.is_closed != @switched.has(row.item)
+  @notice = "{item.tag} now counts as {if is_closed { "closed" } else { "open" }}."
 }
 
 pub fn App.ask_to_print(edit self) {
@@ -148,13 +182,13 @@ fn App.close(edit self) {
 }
 
 fn App.show(edit self, target: Id) {
-  @report = Frozen.of(Report(@plant, Job { target, marked_leaks: @marked_leaks }))
+  @report = Frozen.of(Report(@plant, Job { target, marked_leaks: @marked_leaks }, @switched))
   @selected_row = 0
   @is_browsing = false
   @notice.clear()
 }
 
-// Selects the item's row, if it has one.
+// Selects the item's first row, if it has one.
 fn App.select(edit self, id: Id) {
   if @report is some(report) and report.rows.find_where(row => row.item == id) is some(at) {
     @selected_row = at

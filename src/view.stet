@@ -45,9 +45,11 @@ fn row_columns(app: App, report: Report, width: Size) -> [ui.TableColumn; 4] {
 }
 
 pub fn show(edit app: App) {
-  // It takes a key that's in no tag or word to change a mark, to ask about printing, or to quit.
+  // It takes a key that's in no tag or word to change a mark or a position, to ask about printing,
+  // or to quit.
   claim before App.open_selection(_) { ui.is_pressed(:enter) returned true }
   claim before App.unmark_selection(_) { ui.is_pressed(:delete) returned true }
+  claim before App.switch_selection(_) { ui.is_pressed(:char('t'), :ctrl) returned true }
   claim before App.ask_to_print(_) { ui.is_pressed(:char('p'), :ctrl) returned true }
   claim before ui.quit() {
     was_asked = (old app).printing is :asking or App.ask_to_print called
@@ -121,6 +123,7 @@ fn report_screen(edit app: App, report: Report) {
   var is_row_shown = false
   ui.component("{report.job.target}", () => ui.panel(title, padding: (1, 0), () => {
     verdict(report)
+    switched_count(report)
     ui.separator()
     ui.with_size((width, height) => { is_row_shown = row_list(edit app, report, width, height) })
     route_line(app, report)
@@ -129,8 +132,9 @@ fn report_screen(edit app: App, report: Report) {
 
   if not is_row_shown { too_small_cover(app, report) }
 
+  // The help is kept short enough for one line of 80 columns, since a second would cost a row.
   if app.opening() is some(opening) {
-    help = if opening is :mark_leak(_) { "open as leaking" } else { "open" }
+    help = if opening is :mark_leak(_) { "mark leak" } else { "open" }
     if ui.is_pressed(:enter, help: help) { app.open_selection() }
   }
 
@@ -138,7 +142,9 @@ fn report_screen(edit app: App, report: Report) {
     app.unmark_selection()
   }
 
-  print_help = if report.outcome is :enclosed(_) { "print draft" } else { "" }
+  if ui.is_pressed(:char('t'), mods: :ctrl, help: "switch") { app.switch_selection() }
+
+  print_help = if report.outcome is :enclosed(_) { "print" } else { "" }
   if ui.is_pressed(:char('p'), mods: :ctrl, help: print_help) { app.ask_to_print() }
   if ui.is_pressed(:escape, help: "back") { app.go_back() }
   if ui.is_pressed(:char('/'), help: "find") { app.new_search("") }
@@ -164,7 +170,7 @@ fn too_small_cover(app: App, report: Report) {
   ui.overlay(:top_left, width: :fill, height: :fill, () => {
     ui.text(lines.join("\n"), style: caution)
     ui.on_event(event => match event {
-      :key(:enter | :delete, _) => true
+      :key(:enter | :delete, _) | :key(:char('t'), :ctrl) => true
       // A long route or tag can hide just one row, and whoever moved to it has to be able to move
       // on.
       :key(:up | :down | :page_up | :page_down | :home | :end, _) | :mouse(_) => not app.is_browsing
@@ -237,6 +243,12 @@ fn verdict(report: Report) {
   ])
   if report.leak_warning() is some(warning) { ui.text(warning, style: danger) }
   if drains == 0 { ui.text(no_drain_warning, style: caution) }
+}
+
+fn switched_count(report: Report) {
+  if report.switched.is_empty() { return }
+  valves = report.switched.size.with_noun("switched valve", "switched valves")
+  ui.text("Today's positions: {valves}.", style: today)
 }
 
 // Returns whether the selected row is in view, with the whole of its tag.

@@ -14,6 +14,7 @@ const escape = "\x1b"
 const delete = "\x1b[3~"
 const ctrl_p = "\x10"
 const ctrl_q = "\x11"
+const ctrl_t = "\x14"
 
 type Desk { app: App, session: ui.Session }
 
@@ -226,9 +227,9 @@ test "a search that repeats the last one starts at its best match" {
 test "the help line gives the keys that work" {
   var desk = Desk()
   expect desk.press("p101a\r").text().lines().last()
-    == "enter open as leaking  ctrl+p print draft  escape back  / find  ctrl+q quit"
+    == "enter mark leak  ctrl+t switch  ctrl+p print  escape back  / find  ctrl+q quit"
   expect desk.press("\r").text().lines().last()
-    == "delete unmark  ctrl+p print draft  escape back  / find  ctrl+q quit"
+    == "delete unmark  ctrl+t switch  ctrl+p print  escape back  / find  ctrl+q quit"
 }
 
 test "Ctrl-Q quits from an item's screen, without printing" {
@@ -684,4 +685,74 @@ test "the keys that don't act on the list still work on a screen that's too smal
   expect says_too_small(desk.press(escape))
   _ = desk.press(ctrl_q)
   expect desk.session.has_quit()
+}
+
+test "a valve that's closed today is still one to close, and the losses start from there" {
+  var desk = Desk((100, 30))
+  frame = desk.press("p101a\r{ctrl_t}")
+  expect selection(frame) == "CLOSE V-101 Pump A suction closed today; between J-1 and ST-101A"
+  expect rows_on_screen(frame).last() == "TODAY V-101 Pump A suction closed today"
+  expect rows_of(frame)[..2] == [
+    "Enclosed by 4 valves, with 2 drains inside. Nothing outside loses flow.",
+    "Today's positions: 1 switched valve.",
+  ]
+  expect rows_of(frame).last() == "V-101 now counts as closed."
+
+  both = desk.press("{down}{ctrl_t}")
+  expect listed(both, "NO SUPPLY") == "AN-104"
+    and listed(both, "CLOSE") == "V-101 V-103 V-104 V-102"
+  expect rows_of(both)[1] == "Today's positions: 2 switched valves."
+  expect rows_of(both).last() == "V-103 now counts as open."
+  expect ticked(desk.draft()) == "V-101 V-103 V-101 V-103 V-104 V-102 D-101 D-102"
+}
+
+test "positions and leak marks never change each other" {
+  var desk = Desk((100, 30))
+  frame = desk.press("p101a\r{ctrl_t}\r")
+  expect selection(frame) == "LEAKING V-101 Pump A suction closed today; marked as leaking"
+  expect listed(frame, "CLOSE") == "V-103 V-104 V-100 V-111 V-102"
+
+  on_today = desk.press(end)
+  expect selection(on_today).starts_with("TODAY V-101")
+  expect desk.press(delete).text() == on_today.text()
+  expect selection(desk.press("{home}{down.repeat(5)}{delete}"))
+    == "CLOSE V-101 Pump A suction closed today; between J-1 and ST-101A"
+  expect selection(desk.press("\r{ctrl_t}")) == "LEAKING V-101 Pump A suction marked as leaking"
+}
+
+test "Enter does nothing on a TODAY row, and Ctrl-T puts its valve back" {
+  var desk = Desk((100, 30))
+  before = desk.press("p101a\r{down}")
+  frame = desk.press("{ctrl_t}{end}")
+  expect selection(frame).starts_with("TODAY V-103") and desk.press("\r").text() == frame.text()
+
+  after = desk.press(ctrl_t)
+  expect rows_of(after) == rows_of(before) + ["V-103 now counts as closed."]
+  expect selection(after) == selection(before)
+}
+
+test "a position holds for other items, and the top row is selected once the valve has no row" {
+  var desk = Desk((100, 30))
+  expect selection(desk.press("e120\r{ctrl_t}/p101a\r{end}"))
+    == "TODAY V-120 Cooler inlet closed today"
+  frame = desk.press(ctrl_t)
+  expect selection(frame).starts_with("CLOSE V-101") and listed(frame, "TODAY") == ""
+}
+
+test "on any other kind of item, Ctrl-T only says that it isn't an isolating valve" {
+  (steps, tag) = each((6, "D-111"), (8, "NRV-101B"))
+  var desk = Desk((100, 30))
+  before = desk.press("p101b\r{down.repeat(steps)}")
+  after = desk.press(ctrl_t)
+  expect rows_of(after) == rows_of(before) + ["{tag} isn't an isolating valve."]
+  expect selection(after) == selection(before)
+}
+
+test "Ctrl-T switches nothing while an item's screen is too small, or at the question" {
+  var desk = Desk((80, 4))
+  expect says_too_small(desk.press("p101a\r{ctrl_t}{each("", ctrl_t, "{ctrl_t}{ctrl_t}")}"))
+  frame = desk.resize((80, 24))
+  expect selection(frame) == "CLOSE V-101 Pump A suction between J-1 and ST-101A"
+  _ = desk.press("{ctrl_p}{ctrl_t}")
+  expect desk.press(escape).text() == frame.text()
 }
