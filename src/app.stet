@@ -27,7 +27,7 @@ pub type App {
   // A valve leaks whichever item is open, so these last until the operator unmarks them.
   marked_leaks: Set<Id> = Set(),
   // The valves that are out of their recorded positions. These hold for every item too.
-  switched: Set<Id> = Set(),
+  pub readonly switched: Set<Id> = Set(),
   // What the latest key did, where the rows don't make that plain.
   pub readonly notice: Text = "",
   pub printing: Printing = :not_asked,
@@ -60,6 +60,7 @@ pub fn App.search(edit self, query: Str) {
   @query = query
   @matches = Frozen.of(@index.find(query))
   @selected_match = 0
+  @notice.clear()
 }
 
 pub fn App.open_match(edit self) {
@@ -136,22 +137,29 @@ fn App.set_mark(edit self, target: Id, valve: Id, is_marked: Bool) {
   @select(valve)
 }
 
+// The item that's selected, in the search or on an item's screen.
+fn App.selected_item(self) -> Id? {
+  if @report is none { @matches.get(@selected_match) } else { @selection()?.item }
+}
+
 pub fn App.switch_selection(edit self) {
-  row = @selection() else return
-  target = @report?.job.target else return
-  item = @plant.items[row.item]
+  id = @selected_item() else return
+  item = @plant.items[id]
   if item.kind is not :valve {
     @notice = "{item.tag} isn't an isolating valve."
     return
   }
 
+  (shown, selection) = (@report?.job.target, @selection())
   @report = none  // It's about to be out of date.
-  if not @switched.swap_remove(row.item) { @switched.add(row.item) }
-  @show(target)
-  @select(row.item)
-  if @report is some(report) and report.rows.find(row) is some(at) { @selected_row = at }
+  if not @switched.swap_remove(id) { @switched.add(id) }
+  if shown is some(target) and selection is some(row) {
+    @show(target)
+    @select(id)
+    if @report is some(report) and report.rows.find(row) is some(at) { @selected_row = at }
+  }
 
-  is_closed = item.is_closed != @switched.has(row.item)
+  is_closed = item.is_closed != @switched.has(id)
   @notice = "{item.tag} now counts as {if is_closed { "closed" } else { "open" }}."
 }
 
@@ -179,6 +187,7 @@ pub fn App.new_search(edit self, query: Str) {
 fn App.close(edit self) {
   @report = none
   @trail.clear()
+  @notice.clear()
 }
 
 fn App.show(edit self, target: Id) {

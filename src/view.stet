@@ -2,6 +2,7 @@
 import extra/term_ui as ui
 import extra/tui { Style }
 import ./app { App }
+import ./plant { Item }
 import ./report { Report, Role, no_drain_warning }
 
 // A longer route is shown by its two ends, which leaves the screen to the list.
@@ -79,6 +80,7 @@ pub fn show(edit app: App) {
 }
 
 fn search_screen(edit app: App) {
+  var is_row_shown = false
   ui.panel("Which valves isolate it?", padding: (1, 0), () => {
     var query = copy app.query
     ui.row(() => {
@@ -91,16 +93,24 @@ fn search_screen(edit app: App) {
     app.search(query)
 
     ui.separator()
-    match_list(edit app)
+    ui.with_size((_, height) => { is_row_shown = match_list(edit app, height) })
+    if not app.notice.is_empty() { ui.text(app.notice, style: caution) }
   })
+
+  // The help doesn't depend on the room, since the room depends on the help.
+  if ui.is_pressed(:char('t'), mods: :ctrl, help: "switch") and is_row_shown {
+    app.switch_selection()
+  }
 }
 
-fn match_list(edit app: App) {
+// Returns whether the selected match is in view, with the whole of its tag.
+fn match_list(edit app: App, height: Size) -> Bool {
   if app.matches.is_empty() {
     ui.label("Nothing matches.", style: dim)
-    return ui.spacer()
+    return false
   }
 
+  var is_tag_whole = false
   app.selected_match = ui.table_list(
     "matches",
     match_columns,
@@ -108,14 +118,26 @@ fn match_list(edit app: App) {
     app.selected_match,
     takes_focus: false,
     (row, column) => {
-      item = app.plant.items[app.matches[row]]
+      id = app.matches[row]
+      item = app.plant.items[id]
       match column {
-        0 => ui.label("{item.tag} ", style: bold)
+        0 => if tag_cell(item.tag) and row == app.selected_match { is_tag_whole = true }
         1 => ui.label(item.kind.word)
-        else => ui.label(item.description)
+        else => description_cell(item, app.switched.has(id))
       }
     },
   )
+
+  is_tag_whole and height > 1  // The first line has the columns' titles.
+}
+
+// A valve's position comes first, so that a long description can't push it off the line.
+fn description_cell(item: Item, is_switched: Bool) {
+  facts = item.position_facts(is_switched)
+  if facts.is_empty() { return ui.label(item.description) }
+
+  position = tui.Run { text: "({facts.join("; ")})", style: if is_switched { today } else { bold } }
+  ui.styled_text([position, tui.Run { text: " {item.description}" }], wraps: false)
 }
 
 fn report_screen(edit app: App, report: Report) {

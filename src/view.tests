@@ -756,3 +756,68 @@ test "Ctrl-T switches nothing while an item's screen is too small, or at the que
   _ = desk.press("{ctrl_p}{ctrl_t}")
   expect desk.press(escape).text() == frame.text()
 }
+
+test "a valve that's switched in the search is switched for the next item" {
+  var desk = Desk((100, 30))
+  found = desk.press("v111{ctrl_t}")
+  expect selection(found) == "V-111 valve (closed today) Pump B suction"
+  expect rows_of(found)[0] == "Find: v111"
+    and rows_of(found).last() == "V-111 now counts as closed."
+
+  _ = desk.press(escape)
+  frame = desk.press("p101a\r")
+  expect listed(frame, "CLOSE") == "V-101 V-103 V-104 V-102"
+  expect listed(frame, "NO SUPPLY") == "AN-104 E-120 R-130 PH-1"
+  expect listed(frame, "TODAY") == "V-111"
+  for absent in ["101B", "could be fed", "COULD OPEN"] { expect not frame.text().contains(absent) }
+}
+
+test "the search shows a valve that's normally closed, and keeps it selected as it's switched" {
+  var desk = Desk()
+  recorded = "V-122 valve (normally closed) Cooler bypass"
+  expect selection(desk.press("v12{down}{down}")) == recorded
+  expect selection(desk.press(ctrl_t)) == "V-122 valve (normally closed; open today) Cooler bypass"
+  expect selection(desk.press(ctrl_t)) == recorded
+}
+
+test "in the search, Ctrl-T switches no other kind of item, and needs a match" {
+  var desk = Desk()
+  expect rows_of(desk.press("d111{ctrl_t}")).last() == "D-111 isn't an isolating valve."
+  expect rows_of(desk.press("z{ctrl_t}")) == ["Find: d111z", "Nothing matches."]
+  expect desk.app.switched.is_empty()
+}
+
+test "what was said on one screen isn't left on the other" {
+  var desk = Desk()
+  expect not desk.press("p101a{ctrl_t}\r").text().contains("isolating valve")
+  expect not desk.press("\r{escape}").text().contains("V-101")
+}
+
+test "with no boundary, the summary still counts the switched valves" {
+  var desk = Desk()
+  _ = desk.press("v130{ctrl_t}{escape}")
+  frame = desk.press("r130\r{ctrl_p}")
+  expect listed(frame, "OPEN PATH") == "PH-1 NRV-130 R-130" and rows_on_screen(frame).size == 3
+  expect rows_of(frame)[1] == "Today's positions: 1 switched valve."
+  expect frame.text().contains("no draft can be printed")
+}
+
+test "Ctrl-T switches nothing while the search has no room for a row" {
+  var desk = Desk((80, 4))
+  _ = desk.press("v101{ctrl_t}")
+  expect rows_of(desk.resize((80, 24)))[2] == "V-101 valve Pump A suction"
+  expect desk.app.notice.is_empty()
+}
+
+test "at each size, Ctrl-T in the search switches a valve just if its row is in view" {
+  set_time_limit(120s)
+  columns = each(6, 9, 10, 12, 16, 20, 24, 30, 50, 80)
+  for rows in 1..=12 {
+    var desk = Desk()
+    _ = desk.press("v1{down.repeat(3)}")
+    is_shown = selection(desk.resize((columns, rows))).words().has("V-103")
+    _ = desk.press(ctrl_t)
+    expect samples.tags_of(desk.app.plant, desk.app.switched.keys())
+      == if is_shown { "V-103" } else { "" }
+  }
+}
