@@ -136,7 +136,7 @@ fn root_node(plant: Plant) -> Size { plant.items.size + plant.pipes.size }
 // The rules below are written from the brief, and share no helper with the code above. Each is
 // about the plant with just the valves in `shut` closed, or with those in `closed` before the job.
 
-spec fn is_supplied(plant: Plant, shut: [Id], id: Id) -> Bool {
+pub spec fn is_supplied(plant: Plant, shut: [Id], id: Id) -> Bool {
   any source in 0..plant.items.size {
     plant.items[source].kind is :source and leads(plant, shut, :downstream, source, id)
   }

@@ -50,7 +50,7 @@ pub fn open_flags(plant: Plant, shut: [Id]) -> List<Bool> {
   is_open
 }
 
-fn open_steps(pipes: [Pipe], is_open: [Bool], direction: Direction) -> List<(Int, Int)> {
+pub fn open_steps(pipes: [Pipe], is_open: [Bool], direction: Direction) -> List<(Int, Int)> {
   claim every step in result {
     0 <= step.0 < is_open.size
       and 0 <= step.1 < is_open.size

@@ -20,6 +20,20 @@ pub const described_leaks_file = """
   pipe P-1 -> D-1
   """
 
+// B-2 is declared first, though the flow meets it last.
+pub const spare_pump_file = """
+  source TK
+  valve A-1
+  equipment P-A
+  valve A-2
+  valve B-2 closed
+  equipment P-B
+  valve B-1 closed
+  consumer BURNER
+  pipe TK -> A-1 -> P-A -> A-2 -> BURNER
+  pipe TK -> B-1 -> P-B -> B-2 -> BURNER
+  """
+
 pub fn id_of(plant: Plant, tag: Str) -> Id {
   plant.items.find_where(item => item.tag == tag) else panic("there's no {tag}")
 }
