@@ -74,7 +74,7 @@ pub fn App.selection(self) -> Row? {
 // The item that Enter or Delete would act on.
 fn App.item_to_act_on(self) -> Id? {
   row = try @selection()
-  if row.role is :today { none } else { row.item }
+  if row.role is :could_open | :today { none } else { row.item }
 }
 
 // What opening the selected row would do. Nothing here unmarks a leak, so pressing a key twice can
@@ -116,7 +116,7 @@ pub fn App.selected_mark(self) -> Id? {
 }
 
 pub fn App.unmark_selection(edit self) {
-  claim if (old self).selection() is some(row) and row.role is not :today {
+  claim if (old self).selection() is some(row) and row.role is not :could_open | :today {
     not @marked_leaks.has(row.item)
   }
 

@@ -13,6 +13,7 @@ const printed_roles: List<Role> = [
   :inside,
   :unsupplied,
   :dead_headed,
+  :could_open,
 ]
 
 // There's no draft for a job that has no boundary.
@@ -51,6 +52,6 @@ fn group(plant: Plant, report: Report, role: Role) -> Text? {
     return "{role.heading} ({cells.size})\n{unicode.format_table(cells, [])}"
   }
 
-  if role is :today { return none }
+  if role is :could_open | :today { return none }
   "{role.heading}\n  {if role is :drain { no_drain_warning } else { "None." }}\n"
 }

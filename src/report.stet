@@ -1,6 +1,7 @@
 // What the operator is told about one job. The screen and the draft both show this.
 import ./flow
 import ./isolation { Job, Outcome, Section }
+import ./offer { Offers }
 import ./plant { Id, Plant, is_closed_today }
 
 // Why an item is listed. The screen puts `label` on each row, and the draft has `heading`.
@@ -11,6 +12,7 @@ pub table Role | label: Str   | heading: Str {
   inside       | "INSIDE"     | "Also inside the boundary"
   unsupplied   | "NO SUPPLY"  | "Would lose its supply"
   dead_headed  | "NO WAY OUT" | "Would still be fed, but with no way out"
+  could_open   | "COULD OPEN" | "Could be opened to keep a supply"
   today        | "TODAY"      | "Positions to confirm first"
   open_path    | "OPEN PATH"  | "Open path"
 }
@@ -26,6 +28,7 @@ pub type Report {
   closed: List<Id>,
   pub readonly outcome: Outcome,
   pub readonly rows: List<Row>,
+  offers: Offers,
   // How many of the valves to close have a description that mentions a leak.
   warned_valves: Size,
 }
@@ -41,14 +44,19 @@ pub fn Report.new(plant: Plant, job: Job, switched: Set<Id> = Set()) -> Report {
 
   closed = plant.closed_valves(switched)
   outcome = isolation.isolate(plant, job)
+  var offers = Offers()
   rows = match outcome {
-    :enclosed(section) =>
-      section_rows(plant, job, closed, section) + rows_of(:today, switched.keys().sorted())
+    :enclosed(section) => {
+      listed = section_rows(plant, job, closed, section)
+      unsupplied = listed.filter(row => row.role is :unsupplied).map(row => row.item)
+      offers = offer.find(plant, closed, section, unsupplied)
+      listed + position_rows(plant, offers, switched)
+    }
     :open(path) => rows_of(:open_path, path)
   }
 
   warned_valves = rows.count(row => is_warned_of(plant, row))
-  Report { job, switched, closed, outcome, rows, warned_valves }
+  Report { job, switched, closed, outcome, rows, offers, warned_valves }
 }
 
 // A description can't settle whether a valve leaks today, so the valve still counts as sound.
@@ -58,7 +66,7 @@ fn is_warned_of(plant: Plant, row: Row) -> Bool {
 
 fn section_rows(plant: Plant, job: Job, closed: [Id], section: Section) -> List<Row> {
   claim lists_section(plant, job, closed, section, result)
-  claim every row in result { row.role is not :today }
+  claim every row in result { row.role is not :could_open | :today }
 
   drains = section.inside.filter(id => plant.items[id].kind is :drain)
   leaks = section.inside.filter(id => job.is_leaking(plant, id))
@@ -92,6 +100,19 @@ fn section_rows(plant: Plant, job: Job, closed: [Id], section: Section) -> List<
   }
 
   rows
+}
+
+fn position_rows(plant: Plant, offers: Offers, switched: Set<Id>) -> List<Row> {
+  claim lists_positions(offers, switched, result)
+  claim every row in result { row.role is :could_open | :today }
+
+  var is_offered = List.filled(plant.items.size, false)
+  for _, valves in offers {
+    for valve in valves { is_offered[valve] = true }
+  }
+
+  rows_of(:could_open, plant.ids().filter(id => is_offered[id]))
+    + rows_of(:today, switched.keys().sorted())
 }
 
 fn rows_of(role: Role, ids: [Id]) -> List<Row> {
@@ -130,6 +151,9 @@ pub fn Report.note(self, plant: Plant, row: Row) -> Text {
     (:drain, _) => facts.push("on {ends.join(" and ")}")
     (:inside, :one_way) => facts.push("one-way; can trap pressure")
     (:inside, :valve) => facts.push("can trap pressure if closed")
+    (:unsupplied, _) => if @offers.get(row.item) is some(valves) {
+      facts.push("could be fed by opening {valves.map(id => plant.items[id].tag[..]).join(", ")}")
+    }
     (:open_path, :one_way) => facts.push("one-way, so it doesn't count")
     (:open_path, :source) => facts.push("a source, so it's always live")
     (:open_path, :outlet) => facts.push("an outlet, so it can flow back")
@@ -146,8 +170,10 @@ pub spec fn Report.is_true_of(self, plant: Plant) -> Bool {
     :enclosed(section) => isolation.encloses(plant, @job, section)
       and (every id: Id { @closed.has(id) == is_closed_today(plant, @switched, id) })
       and lists_section(plant, @job, @closed, section, @rows)
-      and every id: Id {
-        @rows.has(Row { role: :today, item: id }) == @switched.has(id)
+      and lists_positions(@offers, @switched, @rows)
+      and every id, valves in @offers {
+        flow.loses_supply(plant, @closed, section, id)
+          and offer.is_sound_offer(plant, @closed, section, valves, id)
       }
     :open(path) => isolation.is_open_path(plant, @job, path) and lists_path(path, @rows)
   }
@@ -168,8 +194,14 @@ spec fn lists_section(plant: Plant, job: Job, closed: [Id], section: Section, ro
     and every row in rows {
       is_due(plant, job, closed, section, row)
         or (row.role is :dead_headed and flow.stays_supplied(plant, closed, section, row.item))
-        or row.role is :today
+        or row.role is :could_open | :today
     }
+}
+
+spec fn lists_positions(offers: Offers, switched: Set<Id>, rows: [Row]) -> Bool {
+  (every id: Id { rows.has(Row { role: :today, item: id }) == switched.has(id) }) and every id: Id {
+    rows.has(Row { role: :could_open, item: id }) == any _, valves in offers { valves.has(id) }
+  }
 }
 
 spec fn is_due(plant: Plant, job: Job, closed: [Id], section: Section, row: Row) -> Bool {
@@ -185,7 +217,7 @@ spec fn is_due(plant: Plant, job: Job, closed: [Id], section: Section, row: Row)
       and not is_known_to_leak(plant, job, id)
     :unsupplied => flow.loses_supply(plant, closed, section, id)
     :dead_headed => flow.loses_way_out(plant, closed, section, id)
-    :today | :open_path => false
+    :could_open | :today | :open_path => false
   }
 }
 

@@ -27,6 +27,9 @@ test "switching changes only the losses, as if the plant file recorded the posit
     positions = plant.ids()
       .filter(id => report.outcome is :enclosed(_) and switched.has(id))
       .map(item => Row { role: :today, item })
-    expect report.rows == isolating + losses + positions
+    offered = plant.ids()
+      .filter(id => report.offers.any((_, valves) => valves.has(id)))
+      .map(item => Row { role: :could_open, item })
+    expect report.rows == isolating + losses + offered + positions
   }
 }

@@ -21,6 +21,7 @@ table style_of(role: Role) -> Style {
   :drain                      => Style { color: :cyan, bold: true }
   :inside                     => Style {}
   :unsupplied or :dead_headed => caution
+  :could_open                 => Style { color: :blue, bold: true }
   :today                      => today
 }
 

@@ -4,7 +4,9 @@ import ./draft
 import ./isolation { Job }
 import ./plant { Id, Plant }
 import ./plant_file
-import ./samples { described_leaks_file, feed_unit, id_of, pick, random_valid_plant }
+import ./samples {
+  described_leaks_file, feed_unit, id_of, pick, random_valid_plant, spare_pump_file,
+}
 
 const up = "\x1b[A"
 const down = "\x1b[B"
@@ -289,12 +291,14 @@ fn ticked(page: Str) -> Text {
 
 // The label that the screen gives to what's under each of the draft's headings.
 table label_under(heading: Str) -> Str {
+  "Positions to confirm first"              => "TODAY"
   "Valves to close"                         => "CLOSE"
   "Leaking valves inside the boundary"      => "LEAKING"
   "Drains inside the boundary"              => "DRAIN"
   "Also inside the boundary"                => "INSIDE"
   "Would lose its supply"                   => "NO SUPPLY"
   "Would still be fed, but with no way out" => "NO WAY OUT"
+  "Could be opened to keep a supply"        => "COULD OPEN"
   else                                      => "(not a heading)"
 }
 
@@ -386,7 +390,10 @@ fn expect_agreement(plant: Plant, presses: [Text]) {
   var desk = Desk { app: App(plant), session: ui.Session.new((140, 50)) }
   var frame = desk.press(""), marked_leaks = Set<Id>()
   for keys in presses {
-    if desk.app.report is some(shown) and highlighted_item(plant, frame) is some(id) {
+    is_inert = ["COULD OPEN ", "TODAY "].any(label => selection(frame).starts_with(label))
+    if desk.app.report is some(shown)
+        and highlighted_item(plant, frame) is some(id)
+        and not is_inert {
       can_mark = plant.items[id].kind is :valve and not plant.items[id].is_leaking
       if keys == "\r" and can_mark and id != shown.job.target { marked_leaks.add(id) }
       if keys == delete { _ = marked_leaks.swap_remove(id) }
@@ -820,4 +827,74 @@ test "at each size, Ctrl-T in the search switches a valve just if its row is in 
     expect samples.tags_of(desk.app.plant, desk.app.switched.keys())
       == if is_shown { "V-103" } else { "" }
   }
+}
+
+test "the cooler's bypass is offered to what would lose its supply, and Enter doesn't mark it" {
+  var desk = Desk((100, 30))
+  frame = desk.press("e120\r{end}")
+  expect rows_of(frame)[0]
+    == "Enclosed by 2 valves, with 1 drain inside. 4 items outside lose flow."
+  expect rows_on_screen(frame) == [
+    "CLOSE V-120 Cooler inlet between J-4 and E-120",
+    "CLOSE V-121 Cooler outlet between E-120 and J-5",
+    "DRAIN D-120 Cooler drain on E-120",
+    "NO SUPPLY R-130 Reactor could be fed by opening V-122",
+    "NO SUPPLY PH-1 Product header could be fed by opening V-122",
+    "NO WAY OUT ST-101B Pump B strainer",
+    "NO WAY OUT P-101B Feed pump B",
+    "COULD OPEN V-122 Cooler bypass normally closed",
+  ]
+  expect selection(frame).starts_with("COULD OPEN") and desk.press("\r").text() == frame.text()
+
+  page = desk.draft()
+  expect rows_in_draft(page) == rows_on_screen(frame) and ticked(page) == "V-120 V-121 D-120"
+  expect page.contains("Could be opened to keep a supply (1)\n") and not page.contains("Positions")
+}
+
+test "switching the offered valve keeps the supply, and switching it back brings the offer back" {
+  var desk = Desk((100, 30))
+  before = desk.press("e120\r{end}")
+  frame = desk.press(ctrl_t)
+  expect listed(frame, "CLOSE") == "V-120 V-121" and listed(frame, "COULD OPEN") == ""
+  expect rows_of(frame)[..2] == [
+    "Enclosed by 2 valves, with 1 drain inside. Nothing outside loses flow.",
+    "Today's positions: 1 switched valve.",
+  ]
+  expect selection(frame) == "TODAY V-122 Cooler bypass normally closed; open today"
+  expect desk.draft().contains("Positions to confirm first (1)\n  [ ]  V-122")
+  expect ticked(desk.draft()) == "V-122 V-120 V-121 D-120" and not desk.draft().contains("Could")
+
+  after = desk.press(ctrl_t)
+  expect rows_of(after) == rows_of(before) + ["V-122 now counts as closed."]
+  expect selection(after) == selection(before)
+}
+
+test "Delete on a COULD OPEN row leaves its valve's mark on" {
+  var desk = desk_for(spare_pump_file)
+  frame = desk.press("p-b\r\r/p-a\r{end}")
+  expect selection(frame) == "COULD OPEN B-1 normally closed; marked as leaking"
+  expect desk.press(delete).text() == frame.text()
+}
+
+test "valves on the boundary aren't offered" {
+  var desk = Desk((100, 30))
+  frame = desk.press("p101b\r")
+  expect listed(frame, "NO SUPPLY") == "E-120 R-130 PH-1"
+  expect not frame.text().contains("could be fed") and listed(frame, "COULD OPEN") == ""
+}
+
+test "a note has its valves in the order of flow, and their rows are in the file's order" {
+  var desk = desk_for(spare_pump_file)
+  expect rows_on_screen(desk.press("p-a\r")) == [
+    "CLOSE A-1 between TK and P-A",
+    "CLOSE A-2 between P-A and BURNER",
+    "NO SUPPLY BURNER could be fed by opening B-1, B-2",
+    "COULD OPEN B-2 normally closed",
+    "COULD OPEN B-1 normally closed",
+  ]
+  expect rows_on_screen(desk.press("{end}{ctrl_t}"))[2..] == [
+    "NO SUPPLY BURNER could be fed by opening B-2",
+    "COULD OPEN B-2 normally closed",
+    "TODAY B-1 normally closed; open today",
+  ]
 }
