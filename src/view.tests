@@ -384,13 +384,45 @@ fn expect_warnings(plant: Plant, frame: tui.Frame, page: Str) {
   }
 }
 
+fn count_of(switched: Set<Id>) -> List<Text> {
+  match switched.size {
+    0 => []
+    1 => ["Today's positions: 1 switched valve."]
+    count => ["Today's positions: {count} switched valves."]
+  }
+}
+
+// A row's label and tag.
+fn start_of(row: Str) -> (Text, Text) {
+  role = Role.all.first_where(each => row.starts_with("{each.label} ")) else panic("it's a row")
+  (role.label, row[role.label.size + 1..].cut(' ').0)
+}
+
+// After a switch, the same row is selected, or else the valve's first row, or else the top row.
+fn expect_same_row(before: Str, frame: tui.Frame) {
+  was = start_of(before)
+  rows = rows_on_screen(frame).map(row => start_of(row))
+  due = rows.find(was) else rows.find_where(row => row.1 == was.1) else 0
+  expect start_of(selection(frame)) == rows[due]
+}
+
 // After each press, the screen and the draft have to match each other, and a new report for the
-// marks that an operator who watched the screen would have made.
+// marks and positions that an operator who watched the screen would have made.
 fn expect_agreement(plant: Plant, presses: [Text]) {
   var desk = Desk { app: App(plant), session: ui.Session.new((140, 50)) }
-  var frame = desk.press(""), marked_leaks = Set<Id>()
+  var frame = desk.press(""), marked_leaks = Set<Id>(), switched = Set<Id>()
   for keys in presses {
-    is_inert = ["COULD OPEN ", "TODAY "].any(label => selection(frame).starts_with(label))
+    before = selection(frame)
+    selected = if desk.app.report is not none {
+      highlighted_item(plant, frame)
+    } else {
+      plant.items.find_where(item => before.starts_with("{item.tag} "))
+    }
+
+    is_switch = keys == ctrl_t and selected is some(id) and plant.items[id].kind is :valve
+    if is_switch and selected is some(id) and not switched.add(id) { _ = switched.swap_remove(id) }
+
+    is_inert = ["COULD OPEN ", "TODAY "].any(label => before.starts_with(label))
     if desk.app.report is some(shown)
         and highlighted_item(plant, frame) is some(id)
         and not is_inert {
@@ -409,13 +441,20 @@ fn expect_agreement(plant: Plant, presses: [Text]) {
 
     rows = rows_on_screen(frame)
     title = plant.items[report.job.target].title()
-    expect rows == rows_due(plant, Report(plant, Job { target: report.job.target, marked_leaks }))
+    job = Job { target: report.job.target, marked_leaks }
+    expect rows == rows_due(plant, Report(plant, job, switched))
+    if is_switch { expect_same_row(before, frame) }
+    expect rows_of(frame).filter(row => row.starts_with("Today's")) == count_of(switched)
     expect frame.text().lines()[0].contains(title)
     expect (page is none) == frame.text().contains("NO BOUNDARY")
-    expect ticked(page else "") == "{listed(frame, "CLOSE")} {listed(frame, "DRAIN")}".trim()
+    expect ticked(page else "")
+      == ["TODAY", "CLOSE", "DRAIN"].map(label => listed(frame, label)).join(" ").trim()
     expect_warnings(plant, frame, page else "")
     if page is some(printed) {
-      expect rows_in_draft(printed) == rows and printed.contains("To isolate:  {title}\n")
+      positions = rows.filter(row => row.starts_with("TODAY "))
+      expect listed(frame, "TODAY") == samples.tags_of(plant, switched.keys().sorted())
+      expect rows_in_draft(printed) == positions + rows[..rows.size - positions.size]
+      expect printed.contains("To isolate:  {title}\n")
       expect rows_of(frame)[0] == verdict_for(rows)
 
       has_no_drain = listed(frame, "DRAIN").is_empty()
@@ -441,6 +480,25 @@ test "it does so for any plant" (seed: u64) {
   for _ in 0..3 {
     presses.push("/{pick(edit rng, plant.items).tag}\r")
     for _ in 0..4 { presses.push(pick(edit rng, list_keys)) }
+  }
+
+  expect_agreement(plant, presses)
+}
+
+test "it does so as valves are switched, on either screen" (seed: u64) {
+  set_time_limit(120s)
+  var rng = random.new(seed)
+  plant = if rng.below(3) == 0 { feed_unit() } else { random_valid_plant(edit rng) }
+  var presses = List<Text>()
+  for _ in 0..3 {
+    // The first Enter opens an item, so that the slash starts a search.
+    presses += ["\r", "/{pick(edit rng, plant.items).tag}", ctrl_t, "\r"]
+    for _ in 0..3 {
+      presses += [
+        pick(edit rng, ["", down, down.repeat(3), end]),
+        pick(edit rng, [ctrl_t, ctrl_t, "\r", delete]),
+      ]
+    }
   }
 
   expect_agreement(plant, presses)
@@ -599,16 +657,18 @@ fn Desk.shows_selection(self, frame: tui.Frame) -> Bool {
     and line.words().has(@app.plant.items[row.item].tag)
 }
 
-// Either the selected row is on the screen, or it says why not, and Enter and Delete do nothing.
+// Either the selected row is on the screen, or it says why not, and Enter, Delete and Ctrl-T do
+// nothing.
 fn Desk.expect_no_blind_keys(edit self) {
   frame = @press("")
   expect @shows_selection(frame) != says_too_small(frame)
   if not says_too_small(frame) { return }
 
   before = copy @app
-  for keys in ["\r", delete] {
+  for keys in ["\r", delete, ctrl_t] {
     expect says_too_small(@press(keys))
     expect @app.report?.job == before.report?.job and @app.selected_row == before.selected_row
+    expect @app.switched == before.switched and @app.notice == before.notice
   }
 }
 
@@ -631,7 +691,7 @@ test "it does so on any plant, as keys are pressed and the terminal is resized" 
   _ = desk.press("{pick(edit rng, plant.items).tag}\r")
   for _ in 0..10 {
     if rng.below(3) == 0 { _ = desk.resize((12 + rng.below(70), 3 + rng.below(16))) }
-    _ = desk.press(pick(edit rng, ["\r", "\r", delete, down, down, up, home, end]))
+    _ = desk.press(pick(edit rng, ["\r", "\r", delete, ctrl_t, down, down, up, home, end]))
     desk.expect_no_blind_keys()
   }
 }
