@@ -1,11 +1,26 @@
 #!/usr/bin/env python3
-"""Runs a plant of 250,000 items, far more than a real site has, through the built program."""
+"""Runs plants of 250,000 items, far more than a real site has, through the built program."""
 import time
 from pathlib import Path
 
-from terminal import CTRL_P, Program
+from terminal import CTRL_P, CTRL_T, Program
 
 BRANCHES = 50_000
+
+
+def draft_after(lines, steps):
+    """Loads the plant, takes the steps, and prints. A step is keys, and text that they bring up."""
+    Path("large.plant").write_text("\n".join(lines))
+    started = time.monotonic()
+    program = Program("large.plant", "draft.txt")
+    for keys, text in steps + [(CTRL_P, "Print the draft?"), ("y", "")]:
+        program.press(keys)
+        program.wait_for(text)
+        print(f"{time.monotonic() - started:.2f} s: {keys!r}")
+    assert program.finish() == 0
+    print(f"{time.monotonic() - started:.2f} s: printed")
+    return Path("draft.txt").read_text()
+
 
 # One header has no valve along it, so the section at its far end is the whole of its length.
 lines = ["source TANK", "valve MAIN", 'equipment H-0 "Start of the header"', "pipe TANK -> MAIN -> H-0"]
@@ -19,24 +34,12 @@ for n in range(1, BRANCHES + 1):
         f"pipe H-{n - 1} <-> H-{n} -> V-{n} -> P-{n} -> C-{n}",
         f"pipe H-{n} -> D-{n}",
     ]
-Path("large.plant").write_text("\n".join(lines))
 
-started = time.monotonic()
-program = Program("large.plant", "draft.txt")
-for keys, text in [
+draft = draft_after(lines, [
     ("", "Start of the header"),
     (f"p-{BRANCHES}\r", "Enclosed by 1 valve"),
     ("\r", f"{BRANCHES:,} valves"),
-    (CTRL_P, "Print the draft?"),
-    ("y", ""),
-]:
-    program.press(keys)
-    program.wait_for(text)
-    print(f"{time.monotonic() - started:.2f} s: {keys!r}")
-assert program.finish() == 0
-print(f"{time.monotonic() - started:.2f} s: printed")
-
-draft = Path("draft.txt").read_text()
+])
 boxes = {line.split()[2] for line in draft.splitlines() if line.startswith("  [ ]")}
 valves = {"MAIN"} | {f"V-{n}" for n in range(1, BRANCHES)}
 drains = {f"D-{n}" for n in range(1, BRANCHES + 1)}
@@ -44,3 +47,31 @@ assert boxes == valves | drains
 assert f"Would lose its supply ({2 * (BRANCHES - 1)})" in draft
 assert f"{BRANCHES - 1:,} valves to close have descriptions that mention a leak." in draft
 assert draft.count("description mentions a leak") == BRANCHES - 1
+
+# Each consumer has its own closed tie to a standby header, which is closed off as well.
+lines = [
+    "source TANK", "valve IN", 'equipment PUMP "Duty pump"', "valve OUT", "valve STANDBY closed",
+    "junction H-0", "junction S-0", "pipe TANK -> IN -> PUMP -> OUT -> H-0", "pipe TANK -> STANDBY -> S-0",
+]
+for n in range(1, BRANCHES + 1):
+    lines += [
+        f"junction H-{n}",
+        f"junction S-{n}",
+        f"valve V-{n}",
+        f"valve T-{n} closed",
+        f"consumer C-{n}",
+        f"pipe H-{n - 1} <-> H-{n} -> V-{n} -> C-{n}",
+        f"pipe S-{n - 1} <-> S-{n} -> T-{n} -> C-{n}",
+    ]
+
+END = "\x1b[F"
+draft = draft_after(lines, [
+    ("", "Duty pump"),
+    ("pump\r", "could be fed by opening STANDBY, T-1"),
+    (END, "COULD OPEN"),
+    (CTRL_T, f"T-{BRANCHES} now counts as open."),
+])
+assert f"Positions to confirm first (1)\n  [ ]  T-{BRANCHES} " in draft
+assert f"Could be opened to keep a supply ({BRANCHES})" in draft
+offers = [line.split(" could be fed by opening ")[1] for line in draft.splitlines() if "could be fed" in line]
+assert offers == [f"STANDBY, T-{n}" for n in range(1, BRANCHES)] + ["STANDBY"]

@@ -2,7 +2,7 @@
 """Types into the built program, as the README's example does."""
 from pathlib import Path
 
-from terminal import CTRL_P, CTRL_Q, Program
+from terminal import CTRL_P, CTRL_Q, CTRL_T, Program
 
 PLANT = str(Path(__file__).resolve().parent.parent / "plants" / "feed-unit.plant")
 
@@ -24,6 +24,12 @@ assert draft.startswith("DRAFT ISOLATION LIST") and "\x1b" not in draft, draft
 boxes = [line.split()[2] for line in draft.splitlines() if line.startswith("  [ ]")]
 assert boxes == ["V-103", "V-104", "V-100", "V-111", "V-102", "D-101", "D-102"], draft
 
+# A valve that's switched in the search is on the next draft, and so is what it costs.
+steps = [(f"v111{CTRL_T}", "closed today"), ("\r/p101a\r", "4 items outside lose flow")]
+assert run(steps + [(CTRL_P, "Print the draft?"), ("y", "")]) == 0
+draft = Path("draft.txt").read_text()
+assert "Positions to confirm first (1)\n  [ ]  V-111" in draft and "R-130" in draft, draft
+
 # With no boundary, nothing is printed.
 assert run([("r130\r", "NO BOUNDARY"), (CTRL_P, "no draft"), ("y" + CTRL_Q, "")]) == 0
 assert Path("draft.txt").read_text() == ""
@@ -33,19 +39,20 @@ for keys in ["py-101", "\x1b[200~py-101\r\x1b[201~"]:
     assert run([("p101a\r", "4 valves"), (keys, "Nothing matches."), (CTRL_Q, "")]) == 0
     assert Path("draft.txt").read_text() == ""
 
-# Enter marks nothing while the terminal is too small. The question shows that it has been read.
+# Enter and Ctrl-T do nothing while the terminal is too small. The question shows that they were read.
 program = Program(PLANT, "draft.txt")
 program.wait_for("Feed pump A")
 program.press("p101a\r")
 program.wait_for("4 valves")
 program.resize(4)
 program.wait_for("too small")
-program.press("\r" + CTRL_P)
+program.press("\r" + CTRL_T + CTRL_P)
 program.wait_for("Print the draft?")
 program.resize(24)
 program.wait_for("4 valves")
 program.press("y")
 assert program.finish() == 0 and "[ ]  V-101" in Path("draft.txt").read_text()
+assert "today" not in Path("draft.txt").read_text()
 
 # A draft that can't be written isn't a success.
 if Path("/dev/full").exists():
