@@ -38,6 +38,11 @@ pub type App {
   // It's also a true report on the plant that was loaded, which never changes.
   claim if @report is some(shown) { shown.is_true_of(@plant) }
   claim every method { identical(@plant, old @plant) }
+  // Its boundary, or its open path, depends on no position.
+  claim if @report is some(shown) {
+    shown.job.target < @plant.items.size
+      and identical(shown.outcome, isolation.isolate(@plant, shown.job))
+  }
   // A mark is never lost, unless the operator takes it off.
   claim every method except [unmark_selection, set_mark] {
     every valve in old @marked_leaks { @marked_leaks.has(valve) }
@@ -143,6 +148,18 @@ fn App.selected_item(self) -> Id? {
 }
 
 pub fn App.switch_selection(edit self) {
+  // Just the selected item changes its position, and only if it's an isolating valve.
+  claim every id in 0..@plant.items.size {
+    is_chosen = (old self).selected_item() == id and @plant.items[id].kind is :valve
+    @switched.has(id) == ((old @switched).has(id) != is_chosen)
+  }
+
+  claim if old @report is some(before) {
+    @report is some(after)
+      and identical(after.job, before.job)
+      and identical(after.outcome, before.outcome)
+  }
+
   id = @selected_item() else return
   item = @plant.items[id]
   if item.kind is not :valve {

@@ -3,7 +3,9 @@ import graph { Graph }
 import ./flow { is_supplied }
 import ./isolation { Section }
 import ./plant { Id, Plant }
-import ./reach { open_flags, open_steps }
+import ./reach { Route, feeds, is_route, leads, lets_flow, open_flags, open_steps, route_leads }
+
+part proofs/offer
 
 // The ticket sets this limit.
 const max_valves = 4
@@ -22,9 +24,15 @@ pub fn find(plant: Plant, closed: [Id], section: Section, unsupplied: [Id]) -> O
   for valve in closed { can_open[valve] = plant.items[valve].is_closed }
   for id in section.boundary + section.inside { can_open[id] = false }
 
+  prove every id in 0..can_open.size {
+    if can_open[id] { may_be_offered(plant, closed, section, id) }
+  }
+
   ways = ways_to_feed(plant, closed + section.boundary, can_open)
   var offers = Offers()
   for id in unsupplied {
+    invariant every item, valves in offers { unsupplied.has(item) and ways[item] == valves }
+
     if ways[id] is some(valves) { offers[id] = valves }
   }
 
@@ -36,6 +44,8 @@ pub fn find(plant: Plant, closed: [Id], section: Section, unsupplied: [Id]) -> O
 // One search serves every item. The queue is kept in order of the valves that it takes to get to
 // each, so the first way that's found to an item is as good as any.
 fn ways_to_feed(plant: Plant, shut: [Id], can_open: [Bool]) -> List<List<Id>?> {
+  claim are_ways(plant, shut, can_open, result)
+
   is_open = open_flags(plant, shut)
   is_usable = plant.ids().map(id => is_open[id] or can_open[id])
   downstream = Graph.from_edges(plant.items.size, open_steps(plant.pipes, is_usable, :downstream))
@@ -43,20 +53,30 @@ fn ways_to_feed(plant: Plant, shut: [Id], can_open: [Bool]) -> List<List<Id>?> {
 
   var ways = List<List<Id>?>.filled(plant.items.size, none), queue = Deque<Id>()
   for id, item in plant.items {
+    invariant are_ways(plant, shut, can_open, ways)
+
     if item.kind is :source and is_open[id] {
+      proof a_source_feeds_itself(plant, shut, id)
       ways[id] = List<Id>()
       queue.push_back(id)
     }
   }
 
   while queue.pop_front() is some(here) {
+    invariant are_ways(plant, shut, can_open, ways)
+
     way = ways[here] else panic("an item is queued once there's a way to it")
     for next in downstream.successors(here) {
+      invariant are_ways(plant, shut, can_open, ways)
+
+      prove is_usable[next] and feeds(plant.pipes, here, next)
       if ways[next] is not none { continue }
       if is_open[next] {
+        proof one_pipe_further(plant, shut, way, way, here, next)
         ways[next] = way
         queue.push_front(next)
       } else if way.size < max_valves {
+        proof one_pipe_further(plant, shut, way, way + [Id(next)], here, next)
         ways[next] = way + [Id(next)]
         queue.push_back(next)
       }
@@ -68,8 +88,7 @@ fn ways_to_feed(plant: Plant, shut: [Id], can_open: [Bool]) -> List<List<Id>?> {
 
 // The rules below are written from the ticket, and share no helper with the code above.
 
-// Opening just these valves keeps the item supplied, with the boundary closed. Each is normally
-// closed, and still closed, so none was switched.
+// Opening just these valves keeps the item supplied, with the boundary closed.
 pub spec fn is_sound_offer(
   plant: Plant,
   closed: [Id],
@@ -78,14 +97,17 @@ pub spec fn is_sound_offer(
   id: Id,
 ) -> Bool {
   valves.size <= 4
-    and (every valve in valves {
-      valve < plant.items.size
-        and plant.items[valve].is_closed
-        and closed.has(valve)
-        and not section.boundary.has(valve)
-        and not section.inside.has(valve)
-    })
+    and (every valve in valves { may_be_offered(plant, closed, section, valve) })
     and is_supplied(plant, without(closed + section.boundary, valves), id)
+}
+
+// It's normally closed, and still closed, so it wasn't switched.
+spec fn may_be_offered(plant: Plant, closed: [Id], section: Section, valve: Id) -> Bool {
+  valve < plant.items.size
+    and plant.items[valve].is_closed
+    and closed.has(valve)
+    and not section.boundary.has(valve)
+    and not section.inside.has(valve)
 }
 
 spec fn without(shut: [Id], opened: [Id]) -> [Id] { shut.filter(id => not opened.has(id)) }

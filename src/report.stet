@@ -40,6 +40,7 @@ pub fn Report.new(plant: Plant, job: Job, switched: Set<Id> = Set()) -> Report {
 
   claim identical(result.job, job) and identical(result.switched, switched)
   claim result.is_true_of(plant)
+  claim identical(result.outcome, isolation.isolate(plant, job))
   claim result.warned_valves == result.rows.count(row => needs_warning(plant, row))
 
   closed = plant.closed_valves(switched)
@@ -50,7 +51,7 @@ pub fn Report.new(plant: Plant, job: Job, switched: Set<Id> = Set()) -> Report {
       listed = section_rows(plant, job, closed, section)
       unsupplied = listed.filter(row => row.role is :unsupplied).map(row => row.item)
       offers = offer.find(plant, closed, section, unsupplied)
-      listed + position_rows(plant, offers, switched)
+      listed + position_rows(offers, switched)
     }
     :open(path) => rows_of(:open_path, path)
   }
@@ -102,17 +103,24 @@ fn section_rows(plant: Plant, job: Job, closed: [Id], section: Section) -> List<
   rows
 }
 
-fn position_rows(plant: Plant, offers: Offers, switched: Set<Id>) -> List<Row> {
+fn position_rows(offers: Offers, switched: Set<Id>) -> List<Row> {
   claim lists_positions(offers, switched, result)
   claim every row in result { row.role is :could_open | :today }
 
-  var is_offered = List.filled(plant.items.size, false)
-  for _, valves in offers {
-    for valve in valves { is_offered[valve] = true }
+  var offered = Set<Id>()
+  for _, valves in offers { offered.extend(valves) }
+
+  prove every id: Id {
+    offered.has(id) == any _, valves in offers { valves.has(id) }
   }
 
-  rows_of(:could_open, plant.ids().filter(id => is_offered[id]))
-    + rows_of(:today, switched.keys().sorted())
+  rows_of(:could_open, in_file_order(offered)) + rows_of(:today, in_file_order(switched))
+}
+
+fn in_file_order(ids: Set<Id>) -> List<Id> {
+  claim every id: Id { result.has(id) == ids.has(id) }
+
+  ids.keys().sorted()
 }
 
 fn rows_of(role: Role, ids: [Id]) -> List<Row> {

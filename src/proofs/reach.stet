@@ -7,7 +7,7 @@ spec fn is_step(plant: Plant, shut: [Id], direction: Direction, near: Id, far: I
     and is_arrow(plant.pipes, direction, near, far)
 }
 
-proof fn route_leads(
+pub proof fn route_leads(
   plant: Plant,
   shut: [Id],
   direction: Direction,
