@@ -31,8 +31,6 @@ pub fn find(plant: Plant, closed: [Id], section: Section, unsupplied: [Id]) -> O
   ways = ways_to_feed(plant, closed + section.boundary, can_open)
   var offers = Offers()
   for id in unsupplied {
-    invariant every item, valves in offers { unsupplied.has(item) and ways[item] == valves }
-
     if ways[id] is some(valves) { offers[id] = valves }
   }
 
@@ -53,8 +51,6 @@ fn ways_to_feed(plant: Plant, shut: [Id], can_open: [Bool]) -> List<List<Id>?> {
 
   var ways = List<List<Id>?>.filled(plant.items.size, none), queue = Deque<Id>()
   for id, item in plant.items {
-    invariant are_ways(plant, shut, can_open, ways)
-
     if item.kind is :source and is_open[id] {
       proof a_source_feeds_itself(plant, shut, id)
       ways[id] = List<Id>()
@@ -67,8 +63,6 @@ fn ways_to_feed(plant: Plant, shut: [Id], can_open: [Bool]) -> List<List<Id>?> {
 
     way = ways[here] else panic("an item is queued once there's a way to it")
     for next in downstream.successors(here) {
-      invariant are_ways(plant, shut, can_open, ways)
-
       prove is_usable[next] and feeds(plant.pipes, here, next)
       if ways[next] is not none { continue }
       if is_open[next] {

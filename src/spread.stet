@@ -25,6 +25,7 @@ pub fn Spread.new(plant: Plant, start: Id, is_stop: [Bool]) -> Spread {
 
   var done = 0
   while done < reached.size {
+    // Each arrival is one pipe on from an earlier one, which is what makes a path real.
     invariant leads_back(arrivals, plant, start, is_stop)
 
     here = reached[done]
