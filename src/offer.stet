@@ -7,7 +7,7 @@ import ./reach { Route, feeds, is_route, leads, lets_flow, open_flags, open_step
 
 part proofs/offer
 
-// The ticket sets this limit.
+// Nothing is offered for an item that would take more.
 const max_valves = 4
 
 // For each item that has an offer, the valves to open, in the order of flow.
@@ -80,7 +80,7 @@ fn ways_to_feed(plant: Plant, shut: [Id], can_open: [Bool]) -> List<List<Id>?> {
   ways
 }
 
-// The rules below are written from the ticket, and share no helper with the code above.
+// The rules below are written from the requirements, and share no helper with the code above.
 
 // Opening just these valves keeps the item supplied, with the boundary closed.
 pub spec fn is_sound_offer(
