@@ -1,7 +1,9 @@
 # Notes
 
 ## Open questions
-None.
+- What should become of a kept draft if a leak that I mark later leaves its item with no boundary? The
+  ticket prints every kept draft, but rule 3 forbids this one. For now it stays kept and isn't printed,
+  the question after Ctrl-P names it, and the others are printed. Printing could be refused instead.
 
 ## Rules that must always hold
 1. Every recorded pipe path into the enclosed section crosses a valve on my list. That includes
@@ -13,7 +15,7 @@ None.
 5. I'm told of everything that would lose its supply when those valves close, starting from today's
    positions.
 6. The draft says what the screen says, with every leak that I've marked taken into account.
-   Every draft lists every switched valve.
+   Every draft lists every switched valve. That goes for a kept draft too, whenever it was kept.
 7. No statement in the plant file is ever skipped.
    If one can't be understood, the file is refused.
 8. Typing characters on an item's screen never changes a mark or a position, prints a draft or ends
@@ -24,6 +26,8 @@ None.
     Positions and leak marks never change each other.
 11. Opening just the valves that a note offers does keep that item supplied. None is on the boundary,
     inside it, or switched to closed.
+12. No item's draft is printed twice in one run.
+13. With nothing kept, printing gives the open item's draft alone, with no form feed.
 
 ## Other rules
 - Opening a valve's row marks it as leaking. A mark lasts until the program ends, and isn't written to
@@ -45,7 +49,16 @@ None.
   joined to a source or an outlet with no sound valve between them.
 - Both kinds of lost flow are listed: what is cut off from every source, and what is still fed but is
   left with no way out.
-- The draft goes to standard output, as the program ends.
+- Ctrl-K on an item's screen keeps its draft, if it has a boundary, or takes back one that's kept. It
+  says which, and leaves the rows and the selection alone. It does neither in the search or at the
+  question about printing. A draft that's kept again goes last. Nothing is saved for the next run.
+- A kept draft is worked out when it's printed, from the marks and positions as they are then.
+- A kept item that has lost its boundary still counts in every summary's `2 drafts kept`, but not in the
+  question's count. It can be taken back, and it prints in its old place if the mark is taken off.
+- Printing gives the kept drafts in the order that they were kept, and then the open item's, unless it's
+  among them. It needs an open item that has a boundary. Declining leaves the kept drafts kept.
+- The drafts go to standard output, as the program ends. Each is a whole page, they all have the same
+  time, and there's one form feed between each two.
 - A line is refused if a quote leaves it unclear where the description ends, even where that's
   harmless, as in `"Pump "A" suction"`.
 - Losses go by connections alone, with no pumps or rates.
@@ -70,8 +83,9 @@ None.
   summary, the route, a notice and the help line all get their room first. With no room, Ctrl-T
   does nothing. That goes for the search too, though it doesn't say that it's too small.
 - While the terminal is too small, the arrows and the mouse leave the selection where it is, unless
-  they led to the row that doesn't fit. Esc, typing, Ctrl-P and Ctrl-Q still work. After a terminal
-  that was very narrow, or had one row, the list may be scrolled differently around the same selection.
+  they led to the row that doesn't fit. Esc, typing, Ctrl-K, Ctrl-P and Ctrl-Q still work. After a
+  terminal that was very narrow, or had one row, the list may be scrolled differently around the same
+  selection.
 - A leak that's recorded in the plant file can't be unmarked on the screen.
 - The plant file is read once, at the start. A draft's time is when it was printed, in UTC.
 - The exit code is 0 after a quit, with or without a draft, and 130 after Ctrl-C. It's 1 if the plant
