@@ -28,6 +28,9 @@ pub type App {
   marked_leaks: Set<Id> = Set(),
   // The valves that are out of their recorded positions. These hold for every item too.
   pub readonly switched: Set<Id> = Set(),
+  // The items whose drafts are kept, in the order of keeping. Their pages aren't stored, since a
+  // later mark or position would leave those out of date.
+  pub readonly kept: List<Id> = [],
   // What the latest key did, where the rows don't make that plain.
   pub readonly notice: Text = "",
   pub printing: Printing = :not_asked,
@@ -178,6 +181,21 @@ pub fn App.switch_selection(edit self) {
 
   is_closed = item.is_closed != @switched.has(id)
   @notice = "{item.tag} now counts as {if is_closed { "closed" } else { "open" }}."
+}
+
+pub fn App.keep_or_take_back(edit self) {
+  report = @report else return
+  target = report.job.target
+  tag = @plant.items[target].tag
+  if @kept.has(target) {
+    @kept.retain(id => id != target)
+    @notice = "The draft for {tag} is taken back."
+  } else if report.outcome is :enclosed(_) {
+    @kept.push(target)
+    @notice = "The draft for {tag} is kept, to be printed later."
+  } else {
+    @notice = "There's no boundary, so there's no draft to keep."
+  }
 }
 
 pub fn App.ask_to_print(edit self) {

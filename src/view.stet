@@ -147,6 +147,7 @@ fn report_screen(edit app: App, report: Report) {
   ui.component("{report.job.target}", () => ui.panel(title, padding: (1, 0), () => {
     verdict(report)
     switched_count(report)
+    kept_count(app)
     ui.separator()
     ui.with_size((width, height) => { is_row_shown = row_list(edit app, report, width, height) })
     route_line(app, report)
@@ -155,7 +156,6 @@ fn report_screen(edit app: App, report: Report) {
 
   if not is_row_shown { too_small_cover(app, report) }
 
-  // The help is kept short enough for one line of 80 columns, since a second would cost a row.
   if app.opening() is some(opening) {
     help = if opening is :mark_leak(_) { "mark leak" } else { "open" }
     if ui.is_pressed(:enter, help: help) { app.open_selection() }
@@ -167,6 +167,13 @@ fn report_screen(edit app: App, report: Report) {
 
   if ui.is_pressed(:char('t'), mods: :ctrl, help: "switch") { app.switch_selection() }
 
+  if ui.is_pressed(:char('k'), mods: :ctrl, help: keep_help(app, report)) {
+    app.keep_or_take_back()
+
+    // If what this says takes the row's room, it wasn't the arrows that hid it.
+    if is_row_shown { app.is_browsing = false }
+  }
+
   print_help = if report.outcome is :enclosed(_) { "print" } else { "" }
   if ui.is_pressed(:char('p'), mods: :ctrl, help: print_help) { app.ask_to_print() }
   if ui.is_pressed(:escape, help: "back") { app.go_back() }
@@ -177,6 +184,11 @@ fn report_screen(edit app: App, report: Report) {
   })
 
   if app.printing is :asking | :declined { print_dialog(edit app, title) }
+}
+
+fn keep_help(app: App, report: Report) -> Str {
+  if app.kept.has(report.job.target) { return "unkeep" }
+  if report.outcome is :enclosed(_) { "keep" } else { "" }
 }
 
 // This covers the item's screen, and takes the keys that would act on its list. The screen is still
@@ -272,6 +284,11 @@ fn switched_count(report: Report) {
   if report.switched.is_empty() { return }
   valves = report.switched.size.with_noun("switched valve", "switched valves")
   ui.text("Today's positions: {valves}.", style: today)
+}
+
+fn kept_count(app: App) {
+  if app.kept.is_empty() { return }
+  ui.text("{app.kept.size.with_noun("draft", "drafts")} kept.", style: bold)
 }
 
 // Returns whether the selected row is in view, with the whole of its tag.

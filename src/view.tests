@@ -14,6 +14,7 @@ const end = "\x1b[F"
 const home = "\x1b[H"
 const escape = "\x1b"
 const delete = "\x1b[3~"
+const ctrl_k = "\x0b"
 const ctrl_p = "\x10"
 const ctrl_q = "\x11"
 const ctrl_t = "\x14"
@@ -226,12 +227,18 @@ test "a search that repeats the last one starts at its best match" {
   expect selection(desk.press("p{down}\rp")) == "P-101A equipment Feed pump A"
 }
 
+// It takes two lines at 80 columns.
+fn help_of(frame: tui.Frame) -> Text { frame.text().lines().last_items(2).join("  ") }
+
 test "the help line gives the keys that work" {
   var desk = Desk()
-  expect desk.press("p101a\r").text().lines().last()
-    == "enter mark leak  ctrl+t switch  ctrl+p print  escape back  / find  ctrl+q quit"
-  expect desk.press("\r").text().lines().last()
-    == "delete unmark  ctrl+t switch  ctrl+p print  escape back  / find  ctrl+q quit"
+  expect help_of(desk.press("p101a\r"))
+    == "enter mark leak  ctrl+t switch  ctrl+k keep  ctrl+p print  escape back  / find  ctrl+q quit"
+  expect help_of(desk.press("\r"))
+    == "delete unmark  ctrl+t switch  ctrl+k keep  ctrl+p print  escape back  / find  ctrl+q quit"
+  expect help_of(desk.press(ctrl_k))
+    == "delete unmark  ctrl+t switch  ctrl+k unkeep  ctrl+p print  escape back  / find  ctrl+q quit"
+  expect not help_of(desk.press("r130\r")).contains("ctrl+k")
 }
 
 test "Ctrl-Q quits from an item's screen, without printing" {
@@ -643,7 +650,7 @@ fn says_too_small(frame: tui.Frame) -> Bool {
 }
 
 test "on a terminal with no room for a row, Enter doesn't mark a valve" {
-  var desk = Desk((80, each(4, 8)))
+  var desk = Desk((80, each(4, 8, 9)))
   was_told = says_too_small(desk.press("p101a\r{each("", "\r")}"))
   _ = desk.press("\r")
   expect selection(desk.resize((80, 24))).starts_with("CLOSE V-101 ")
@@ -698,13 +705,13 @@ test "it does so on any plant, as keys are pressed and the terminal is resized" 
 
 test "enlarging the terminal brings the list back as it was, whatever was pressed" {
   (page_up, page_down, wheel_down) = ("\x1b[5~", "\x1b[6~", "\x1b[<65;5;4M")
-  var desk = Desk((80, 14))
+  var desk = Desk((80, 15))
   before = desk.press("p101a\r\r{down.repeat(3)}{up.repeat(3)}")
   expect selection(before).starts_with("LEAKING V-101") and listed(before, "CLOSE") == "V-102"
 
-  expect says_too_small(desk.resize((80, each(2, 4, 9))))
+  expect says_too_small(desk.resize((80, each(2, 4, 9, 10))))
   _ = desk.press(each("\r", delete, up, down, home, end, page_up, page_down, wheel_down))
-  after = desk.resize((80, 14))
+  after = desk.resize((80, 15))
   expect after.text() == before.text() and selection(after) == selection(before)
 }
 
@@ -725,7 +732,7 @@ test "the arrows can leave a row that's hidden by its own long route" {
   }
 
   file.add("pipe S -> NEAR -> VESSEL-0\npipe VESSEL-9 -> FAR -> H\n")
-  var desk = desk_for(file, (80, 10))
+  var desk = desk_for(file, (80, 11))
   expect selection(desk.press("vessel-0\r")).starts_with("CLOSE NEAR")
   expect says_too_small(desk.press(down))
   desk.expect_no_blind_keys()
@@ -738,7 +745,7 @@ test "a screen that's too small still warns of described leaks, and says what a 
   expect says_too_small(frame) and frame.text().contains(one_warning)
 
   // The notice of the mark takes the last line that the list had.
-  desk = Desk((80, 9))
+  desk = Desk((80, 10))
   marked = desk.press("p101a\r\r")
   expect says_too_small(marked) and marked.text().contains("V-101 is marked as leaking")
 }
@@ -957,4 +964,88 @@ test "a note has its valves in the order of flow, and their rows are in the file
     "COULD OPEN B-2 normally closed",
     "TODAY B-1 normally closed; open today",
   ]
+}
+
+// What an item's summary says of kept drafts.
+fn kept_lines(frame: tui.Frame) -> List<Text> {
+  summary = rows_of(frame).split_where(row => row == "Tag Description Note").first()
+  (summary else panic("an item is open")).filter(row => row.contains("kept"))
+}
+
+fn Desk.kept(self) -> Text { samples.tags_of(@app.plant, @app.kept) }
+
+test "Ctrl-K keeps the draft and says so, and leaves the rows and the selection alone" {
+  var desk = Desk()
+  before = desk.press("p101a\r{each("", down, end)}")
+  after = desk.press(ctrl_k)
+  expect selection(after) == selection(before)
+  expect rows_of(after)
+    == rows_of(before)[..1]
+      + ["1 draft kept."]
+      + rows_of(before)[1..]
+      + ["The draft for P-101A is kept, to be printed later."]
+  expect kept_lines(desk.press("e120\r")) == ["1 draft kept."]
+}
+
+test "a second Ctrl-K takes the draft back, and says so" {
+  var desk = Desk()
+  before = desk.press("p101a\r{down}")
+  after = desk.press("{ctrl_k}{ctrl_k}")
+  expect rows_of(after) == rows_of(before) + ["The draft for P-101A is taken back."]
+  expect selection(after) == selection(before) and desk.kept() == ""
+}
+
+test "a draft that's kept again goes last" {
+  var desk = Desk()
+  expect kept_lines(desk.press("p101a\r{ctrl_k}e120\r{ctrl_k}p101a\r")) == ["2 drafts kept."]
+  expect kept_lines(desk.press(ctrl_k)) == ["1 draft kept."]
+  expect kept_lines(desk.press(ctrl_k)) == ["2 drafts kept."] and desk.kept() == "E-120 P-101A"
+}
+
+test "with no boundary, Ctrl-K keeps nothing, and Ctrl-P asks nothing" {
+  var desk = Desk()
+  frame = desk.press("e120\r{ctrl_k}r130\r{ctrl_k}")
+  expect rows_of(frame).last() == "There's no boundary, so there's no draft to keep."
+  expect kept_lines(frame) == ["1 draft kept."] and desk.kept() == "E-120"
+  expect desk.press(ctrl_p).text().contains("no draft can be printed")
+  _ = desk.press("y")
+  expect desk.app.printing is :not_asked and not desk.session.has_quit()
+}
+
+test "a kept draft can be taken back once its boundary has gone" {
+  var desk = Desk()
+  frame = desk.press("p101a\r{ctrl_k}\r{home}{down}{down}\r")
+  expect frame.text().contains("NO BOUNDARY") and kept_lines(frame) == ["1 draft kept."]
+  expect frame.text().contains("ctrl+k unkeep")
+  expect kept_lines(desk.press(ctrl_k)) == [] and desk.kept() == ""
+}
+
+test "in the search, Ctrl-K keeps nothing and takes nothing back" {
+  var desk = Desk()
+  _ = desk.press("e120{ctrl_k}")
+  expect desk.kept() == ""
+  _ = desk.press("\r{ctrl_k}{each(escape, "/", "e120")}")
+  _ = desk.press(ctrl_k)
+  expect desk.kept() == "E-120"
+}
+
+test "nor does it at the question, and declining leaves the drafts kept" {
+  var desk = Desk()
+  _ = desk.press("p101a\r{ctrl_k}e120\r{ctrl_k}{each("", "p101b\r")}")
+  _ = desk.press("{ctrl_p}{each(ctrl_k, "{ctrl_k}n", "n{ctrl_k}")}")
+  expect kept_lines(desk.press(escape)) == ["2 drafts kept."] and desk.kept() == "P-101A E-120"
+}
+
+test "Ctrl-K works on a screen that's too small, and says what it did" {
+  var desk = Desk((80, 6))
+  frame = desk.press("p101a\r{ctrl_k}")
+  expect says_too_small(frame) and frame.text().contains("The draft for P-101A is kept")
+  expect desk.press(ctrl_k).text().contains("taken back") and desk.kept() == ""
+}
+
+test "if what Ctrl-K says hides the row, the arrows leave the selection where it is" {
+  var desk = Desk((80, 11))
+  expect selection(desk.press("e120\r{down}")).starts_with("CLOSE V-121")
+  expect says_too_small(desk.press("{ctrl_k}{down}"))
+  expect selection(desk.resize((80, 24))).starts_with("CLOSE V-121")
 }
