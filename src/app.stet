@@ -198,6 +198,14 @@ pub fn App.keep_or_take_back(edit self) {
   }
 }
 
+// A report on each kept item and then on the open one, for the marks and positions as they are now.
+pub fn App.reports_to_print(self) -> List<Frozen<Report>> {
+  shown = @report else return []
+  var targets = copy @kept
+  targets.push_unique(shown.job.target)
+  targets.map(target => if target == shown.job.target { shown } else { @report_on(target) })
+}
+
 pub fn App.ask_to_print(edit self) {
   match (@report else return).outcome {
     :enclosed(_) => @printing = :asking
@@ -225,8 +233,12 @@ fn App.close(edit self) {
   @notice.clear()
 }
 
+fn App.report_on(self, target: Id) -> Frozen<Report> {
+  Frozen.of(Report(@plant, Job { target, marked_leaks: @marked_leaks }, @switched))
+}
+
 fn App.show(edit self, target: Id) {
-  @report = Frozen.of(Report(@plant, Job { target, marked_leaks: @marked_leaks }, @switched))
+  @report = @report_on(target)
   @selected_row = 0
   @is_browsing = false
   @notice.clear()

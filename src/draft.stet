@@ -16,6 +16,11 @@ const printed_roles: List<Role> = [
   :could_open,
 ]
 
+// The drafts that there are for these reports, with a form feed between each two.
+pub fn pages(plant: Plant, reports: [Frozen<Report>], file_name: Str, now: Moment) -> Text {
+  reports.filter_map(report => text(plant, report, file_name, now)).join("\x0c")
+}
+
 // There's no draft for a job that has no boundary.
 pub fn text(plant: Plant, report: Report, file_name: Str, now: Moment) -> Text? {
   claim (result is none) == (report.outcome is :open(_))

@@ -92,3 +92,10 @@ test "a file's name can't add lines to a draft, or send codes to the terminal" {
   expect text(plant, report, "a\x1b[8m\nValves to close\n  None.", Moment.epoch()) is some(page)
     and page.contains("Plant file:  a\u{fffd}[8m\u{fffd}Valves to close\u{fffd}  None.\n")
 }
+
+test "a form feed in a file's name doesn't start a page" {
+  plant = feed_unit()
+  reports =
+    ["P-101A", "E-120"].map(tag => Frozen.of(Report(plant, Job { target: id_of(plant, tag) })))
+  expect pages(plant, reports, "a\x0cb", Moment.epoch()).count("\x0c") == 1
+}

@@ -1,7 +1,7 @@
 // isolate PLANT
 //
 // Loads a plant file, and lets the operator explore it on the terminal. Standard output gets the
-// draft and nothing else, so it can be sent to a file or a printer.
+// drafts and nothing else, so it can be sent to a file or a printer.
 import cli
 import io
 import screen_io { ScreenIo }
@@ -21,9 +21,9 @@ Options is cli.Cli { plant as "PLANT" }
 // How long the program has to finish after a signal such as SIGTERM.
 const time_to_stop = 5s
 
-// Apart from the screen and --help, standard output gets only a draft, just as it was made.
+// Apart from the screen and --help, standard output gets only drafts, just as they were made.
 claim never uses Stdout except [io.write_stdout, run_on_screen, cli.read, cli.report]
-claim before io.write_stdout(bytes) { last draft.text returned some(page) and bytes == page.bytes }
+claim before io.write_stdout(bytes) { last draft.pages returned pages and bytes == pages.bytes }
 
 // Returns none once it has said what's wrong with the file.
 fn load(file: cli.File) -> Plant? {
@@ -56,11 +56,13 @@ fn run_on_screen(edit app: App) -> ui.Ending {
   ending
 }
 
-fn print_draft(app: App, file: cli.File) -> u8 {
-  report = app.report else panic("a draft is only offered for an item that's open")
-  page = draft.text(app.plant, report, file.text(), Clock.now())
-    else panic("a draft is only offered if there's a boundary")
-  io.write_stdout(page) catch e {
+fn print_drafts(app: App, file: cli.File) -> u8 {
+  pages = draft.pages(app.plant, app.reports_to_print(), file.text(), Clock.now())
+  if pages.is_empty() {
+    panic("printing is only offered for an open item that has a boundary")
+  }
+
+  io.write_stdout(pages) catch e {
     return io.report(1, "isolate: the draft wasn't printed: {e}")
   }
 
@@ -75,7 +77,7 @@ fn main() -> u8 {
   }
 
   match ending {
-    :quit if app.printing is :confirmed => print_draft(app, options.plant)
+    :quit if app.printing is :confirmed => print_drafts(app, options.plant)
     :quit => 0
     :interrupted => 130  // as a shell reports Ctrl-C
   }

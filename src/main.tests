@@ -6,9 +6,14 @@ import ./isolation { Job }
 import ./report { Report }
 import ./samples
 
+const down = "\x1b[B"
+const home = "\x1b[H"
 const delete = "\x1b[3~"
+const ctrl_k = "\x0b"
 const ctrl_p = "\x10"
 const ctrl_q = "\x11"
+const ctrl_t = "\x14"
+const form_feed = "\x0c"
 
 fn disk_with_plant() -> FakeDisk {
   var disk = FakeDisk.new()
@@ -120,4 +125,83 @@ test "no draft is printed without a boundary, or without a yes" {
   )
   _ = main()
   expect not Stdout.out.contains("DRAFT")
+}
+
+// Types the keys, a minute apart, and returns the pages that were printed.
+fn pages_after(presses: [Text]) -> List<Text> {
+  run_as_written()
+  Terminal.has_piped_output = true
+  for at, keys in presses { Stdin.after(1m * (at + 1), keys) }
+  expect main() == 0
+
+  // The fake terminal's screen is in the same stream, and comes first.
+  out = Stdout.out.utf8() else panic("it's text")
+  (screen, rest) = out.cut_text("DRAFT")
+  expect not screen.contains(form_feed)
+  "DRAFT{rest else return []}".split_text(form_feed).map(page => Text(page))
+}
+
+// The item's draft, as it would be printed by itself at this moment.
+fn alone(tag: Str, leaks: [Str] = [], switched: [Str] = []) -> Text {
+  plant = samples.feed_unit()
+  marked_leaks = Set.of(leaks.map(leak => samples.id_of(plant, leak)))
+  job = Job { target: samples.id_of(plant, tag), marked_leaks }
+  report = Report(plant, job, Set.of(switched.map(valve => samples.id_of(plant, valve))))
+  draft.text(plant, report, "unit.plant", Clock.now()) else panic("it has a boundary")
+}
+
+// The tags that a page lists under a heading.
+fn tags_under(page: Str, heading: Str) -> Text {
+  rest = page.cut_text("\n{heading}\n").1 else panic("there's no {heading}")
+  rest.cut_text("\n\n").0.lines().map(line => Text(line[7..].cut(' ').0)).join(" ")
+}
+
+test "a kept draft is printed before the open item's, each a whole page with the time of printing" {
+  pages = pages_after(["p101a\r{ctrl_k}", "e120\r", ctrl_p, "y{each("", ctrl_k)}"])
+  expect pages == [alone("P-101A"), alone("E-120")]
+  expect tags_under(pages[0], "Valves to close (4)") == "V-101 V-103 V-104 V-102"
+  expect tags_under(pages[1], "Valves to close (2)") == "V-120 V-121"
+}
+
+test "the open item's draft isn't printed again if it's kept" {
+  pages = pages_after(["e120\r{ctrl_k}p101b\r{ctrl_k}p101a\r{ctrl_k}", "p101b\r{ctrl_p}y"])
+  expect pages == [alone("E-120"), alone("P-101B"), alone("P-101A")]
+}
+
+test "a draft that was taken back and kept again is printed last" {
+  pages = pages_after(["p101a\r{ctrl_k}e120\r{ctrl_k}", "p101a\r{ctrl_k}{ctrl_k}{ctrl_p}y"])
+  expect pages == [alone("E-120"), alone("P-101A")]
+}
+
+test "every draft starts from today's positions" {
+  pages = pages_after(["v111{ctrl_t}", "\x1b", "p101a\r{ctrl_k}e120\r{ctrl_p}y"])
+  expect pages == [alone("P-101A", switched: ["V-111"]), alone("E-120", switched: ["V-111"])]
+  for page in pages {
+    expect tags_under(page, "Positions to confirm first (1)") == "V-111"
+  }
+
+  expect tags_under(pages[0], "Would lose its supply (4)") == "AN-104 E-120 R-130 PH-1"
+}
+
+test "a kept draft has the marks and positions that came after it was kept" {
+  pages = pages_after(["p101a\r{ctrl_k}", "an104\r\r", "v111{ctrl_t}\r/e120\r{ctrl_p}y"])
+  expect pages == [alone("P-101A", ["V-104"], ["V-111"]), alone("E-120", ["V-104"], ["V-111"])]
+  expect tags_under(pages[0], "Valves to close (3)") == "V-101 V-103 V-102"
+}
+
+test "a kept item that has lost its boundary has no page, and no form feed" {
+  lose_boundary = "p101a\r{ctrl_k}\r{home}{down}{down}\r"
+  pages = pages_after([lose_boundary, "e120\r{ctrl_p}y"])
+  expect pages == [alone("E-120", ["V-101", "V-100"])]
+}
+
+test "Ctrl-Q prints no kept draft, even after a question that was declined" {
+  keep_two = "p101a\r{ctrl_k}e120\r{ctrl_k}"
+  expect pages_after([keep_two, each("", "{ctrl_p}{ctrl_k}n", "r130\r{ctrl_p}y"), "\x1b", ctrl_q])
+    == []
+}
+
+test "with nothing kept, there's just the one draft" {
+  pages = pages_after(["e120{ctrl_k}", "\x1b", "p101a\r{ctrl_k}{ctrl_k}{ctrl_p}y"])
+  expect pages == [alone("P-101A")]
 }
