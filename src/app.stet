@@ -8,7 +8,10 @@ import ./search { Index }
 
 // Printing ends the program, so it has to be confirmed. Any answer but y declines it, so that a y
 // later in the same word can't count.
-pub type Printing = not_asked | asking | declined | confirmed
+pub type Printing = not_asked | asking(Question) | declined | confirmed
+
+// How many drafts a y would print, and the kept items that have lost their boundaries since.
+pub data Question { drafts: Size, left_out: List<Id> }
 
 pub type App {
   pub readonly plant: Frozen<Plant>,
@@ -208,8 +211,15 @@ pub fn App.reports_to_print(self) -> List<Frozen<Report>> {
 
 pub fn App.ask_to_print(edit self) {
   match (@report else return).outcome {
-    :enclosed(_) => @printing = :asking
+    :enclosed(_) => @printing = :asking(question_for(@reports_to_print()))
     :open(_) => @notice = "There's no boundary, so no draft can be printed."
+  }
+}
+
+fn question_for(reports: [Frozen<Report>]) -> Question {
+  Question {
+    drafts: reports.count(report => report.outcome is :enclosed(_)),
+    left_out: reports.filter(report => report.outcome is :open(_)).map(report => report.job.target),
   }
 }
 

@@ -1,7 +1,7 @@
 // What the screen shows, and what each key does.
 import extra/term_ui as ui
 import extra/tui { Style }
-import ./app { App }
+import ./app { App, Question }
 import ./plant { Item }
 import ./report { Report, Role, no_drain_warning }
 
@@ -54,18 +54,18 @@ pub fn show(edit app: App) {
   claim before App.switch_selection(_) { ui.is_pressed(:char('t'), :ctrl) returned true }
   claim before App.ask_to_print(_) { ui.is_pressed(:char('p'), :ctrl) returned true }
   claim before ui.quit() {
-    was_asked = (old app).printing is :asking or App.ask_to_print called
+    was_asked = (old app).printing is :asking(_) or App.ask_to_print called
     ui.is_pressed(:char('q'), :ctrl) returned true
       or (was_asked and ui.is_pressed(:char('y')) returned true)
   }
 
   // The question about printing only comes up after Ctrl-P, and only its y confirms it.
-  claim if app.printing is :asking {
-    (old app).printing is :asking or ui.is_pressed(:char('p'), :ctrl) returned true
+  claim if app.printing is :asking(_) {
+    (old app).printing is :asking(_) or ui.is_pressed(:char('p'), :ctrl) returned true
   }
 
   claim if app.printing is :confirmed and (old app).printing is not :confirmed {
-    was_asked = (old app).printing is :asking or ui.is_pressed(:char('p'), :ctrl) returned true
+    was_asked = (old app).printing is :asking(_) or ui.is_pressed(:char('p'), :ctrl) returned true
     was_asked and ui.is_pressed(:char('y')) returned true
   }
 
@@ -183,7 +183,7 @@ fn report_screen(edit app: App, report: Report) {
     true
   })
 
-  if app.printing is :asking | :declined { print_dialog(edit app, title) }
+  if app.printing is :asking(_) | :declined { print_dialog(edit app, title) }
 }
 
 fn keep_help(app: App, report: Report) -> Str {
@@ -231,11 +231,14 @@ fn as_one_line(pasted: Str) -> Text {
 
 // This stays open once it's declined, to take the rest of whatever is being typed.
 fn print_dialog(edit app: App, title: Str) {
-  ui.dialog("print", "Print the draft?", gap: 1, () => {
-    if app.printing is :declined {
-      ui.text("The answer wasn't y, so nothing is printed.", style: caution)
-    } else {
-      ui.text("This ends the program, and prints the draft for {title}.")
+  heading = match app.printing {
+    :asking(question) if question.drafts > 1 => "Print {question.drafts} drafts?"
+    else => "Print the draft?"
+  }
+
+  ui.dialog("print", heading, gap: 1, () => {
+    if app.printing is :asking(question) {
+      question_text(app, question, title)
       if ui.is_pressed(:char('y'), help: "print") {
         app.printing = :confirmed
         ui.quit()
@@ -246,11 +249,25 @@ fn print_dialog(edit app: App, title: Str) {
         app.printing = :declined
         true
       })
+    } else {
+      ui.text("The answer wasn't y, so nothing is printed.", style: caution)
     }
 
     if ui.is_pressed(:escape, help: "cancel") { app.printing = :not_asked }
     ui.key_help()
   })
+}
+
+fn question_text(app: App, question: Question, title: Str) {
+  drafts = if question.drafts > 1 { "{question.drafts} drafts" } else { "the draft for {title}" }
+  ui.text("This ends the program, and prints {drafts}.")
+  if question.left_out.is_empty() { return }
+
+  tags = question.left_out.map(id => app.plant.items[id].tag[..])
+  ui.text(
+    "Kept, but won't be printed, as there's now no boundary: {tags.join(", ")}.",
+    style: danger,
+  )
 }
 
 // This stays in view, so that rows which have scrolled off the screen are still counted.

@@ -441,7 +441,7 @@ fn expect_agreement(plant: Plant, presses: [Text]) {
     frame = desk.press(keys)
     report = desk.app.report else continue
     page = draft.text(desk.app.plant, report, "", Moment.epoch())
-    if desk.app.printing is :asking {
+    if desk.app.printing is :asking(_) {
       expect page is not none
       frame = desk.press(escape)
     }
@@ -1048,4 +1048,48 @@ test "if what Ctrl-K says hides the row, the arrows leave the selection where it
   expect selection(desk.press("e120\r{down}")).starts_with("CLOSE V-121")
   expect says_too_small(desk.press("{ctrl_k}{down}"))
   expect selection(desk.resize((80, 24))).starts_with("CLOSE V-121")
+}
+
+// The words in the question's box, with its title and without its help.
+fn question_on(frame: tui.Frame) -> Text {
+  var words = List<Text>()
+  for line in frame.text().lines().filter(line => line.starts_with("│")) {
+    inner = line.replace("╭", "│").replace("╮", "│").split_text("│").list()
+    if inner.size == 5 {
+      words += inner[2].replace("─", "").words().map(word => Text(word))
+    }
+  }
+
+  words.join(" ").trim_suffix(" y print escape cancel")
+}
+
+test "the question says how many drafts will be printed" {
+  var desk = Desk()
+  expect question_on(desk.press("p101a\r{ctrl_k}e120\r{ctrl_p}"))
+    == "Print 2 drafts? This ends the program, and prints 2 drafts."
+
+  desk = Desk()
+  frame = desk.press("e120\r{ctrl_k}p101b\r{ctrl_k}p101a\r{ctrl_k}p101b\r")
+  expect kept_lines(frame) == ["3 drafts kept."]
+  expect question_on(desk.press(ctrl_p))
+    == "Print 3 drafts? This ends the program, and prints 3 drafts."
+}
+
+test "the question about one draft names it, whether or not it's kept" {
+  var desk = Desk()
+  expect question_on(desk.press("e120\r{each("", ctrl_k)}{ctrl_p}"))
+    == "Print the draft? This ends the program, and prints the draft for E-120 (Feed cooler)."
+}
+
+test "the question names a kept item that has lost its boundary, until the mark is taken off" {
+  var desk = Desk()
+  _ = desk.press("p101a\r{ctrl_k}\r{home}{down}{down}\r")
+  expect question_on(desk.press("e120\r{ctrl_k}an104\r{ctrl_p}"))
+    == "Print 2 drafts? This ends the program, and prints 2 drafts. "
+      + "Kept, but won't be printed, as there's now no boundary: P-101A."
+
+  expect kept_lines(desk.press(escape)) == ["2 drafts kept."]
+  expect question_on(desk.press("p101a\r{down}{delete}an104\r{ctrl_p}"))
+    == "Print 3 drafts? This ends the program, and prints 3 drafts."
+  expect desk.kept() == "P-101A E-120"
 }
