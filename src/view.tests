@@ -968,8 +968,9 @@ test "a note has its valves in the order of flow, and their rows are in the file
 
 // What an item's summary says of kept drafts.
 fn kept_lines(frame: tui.Frame) -> List<Text> {
-  summary = rows_of(frame).split_where(row => row == "Tag Description Note").first()
-  (summary else panic("an item is open")).filter(row => row.contains("kept"))
+  rows = rows_of(frame)
+  titles = rows.find_where(row => row.starts_with("Tag ")) else panic("the list is on show")
+  rows[..titles].filter(row => row.contains("kept"))
 }
 
 fn Desk.kept(self) -> Text { samples.tags_of(@app.plant, @app.kept) }
@@ -1092,4 +1093,64 @@ test "the question names a kept item that has lost its boundary, until the mark 
   expect question_on(desk.press("p101a\r{down}{delete}an104\r{ctrl_p}"))
     == "Print 3 drafts? This ends the program, and prints 3 drafts."
   expect desk.kept() == "P-101A E-120"
+}
+
+// Asks to print from the open item. The question and the pages have to agree with what the screen
+// then shows for each item that's due.
+fn Desk.expect_batch(edit self, kept: [Id], open: Id) {
+  plant = copy @app.plant
+  question = question_on(@press(ctrl_p))
+  printed = draft.pages(plant, @app.reports_to_print(), "", Moment.epoch())
+  _ = @press(escape)
+
+  var pages = List<Text>(), left_out = List<Text>()
+  for id in if kept.has(open) { copy kept } else { kept + [open] } {
+    tag = plant.items[id].tag
+    has_boundary = not @press("/{tag}\r").text().contains("NO BOUNDARY")
+    if has_boundary { pages.push(@draft()) } else { left_out.push(tag) }
+  }
+
+  expect printed == pages.join("\x0c")
+  expect question.starts_with(
+    if pages.size > 1 { "Print {pages.size} drafts?" } else { "Print the draft?" }
+  )
+  named = question.cut_text("no boundary: ").1 else ""
+  expect named == if left_out.is_empty() { "" } else { "{left_out.join(", ")}." }
+}
+
+test "after any keeping, marking and switching, what's printed is what the screens say" (
+  seed: u64,
+) {
+  set_time_limit(120s)
+  var rng = random.new(seed)
+  plant = if rng.below(3) == 0 { feed_unit() } else { random_valid_plant(edit rng) }
+  items = plant.ids().filter(id => plant.items[id].kind is :equipment | :consumer | :source)
+  var desk = Desk { app: App(plant), session: ui.Session.new((140, 50)) }, kept = List<Id>()
+  _ = desk.press("\r")  // This opens an item, so that the slash starts a search.
+  for _ in 0..6 {
+    open = pick(edit rng, items)
+    var frame = desk.press("/{plant.items[open].tag}\r")
+    for _ in 0..3 {
+      keys = pick(edit rng, [ctrl_k, ctrl_k, ctrl_k, "{home}\r", ctrl_t, delete, down])
+      has_boundary = not frame.text().contains("NO BOUNDARY")
+      if keys == ctrl_k {
+        if kept.find(open) is some(at) {
+          _ = kept.remove(at)
+        } else if has_boundary {
+          kept.push(open)
+        }
+      }
+
+      // Enter is only for marking a valve to close, which leaves the same item open.
+      if keys.ends_with("\r") and listed(frame, "CLOSE").is_empty() { continue }
+      frame = desk.press(keys)
+      expect kept_lines(frame).join("") == match kept.size {
+        0 => ""
+        1 => "1 draft kept."
+        count => "{count} drafts kept."
+      }
+    }
+
+    if not frame.text().contains("NO BOUNDARY") { desk.expect_batch(kept, open) }
+  }
 }
