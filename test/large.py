@@ -3,17 +3,17 @@
 import time
 from pathlib import Path
 
-from terminal import CTRL_P, CTRL_T, Program
+from terminal import CTRL_K, CTRL_P, CTRL_T, Program
 
 BRANCHES = 50_000
 
 
-def draft_after(lines, steps):
+def draft_after(lines, steps, question="Print the draft?"):
     """Loads the plant, takes the steps, and prints. A step is keys, and text that they bring up."""
     Path("large.plant").write_text("\n".join(lines))
     started = time.monotonic()
     program = Program("large.plant", "draft.txt")
-    for keys, text in steps + [(CTRL_P, "Print the draft?"), ("y", "")]:
+    for keys, text in steps + [(CTRL_P, question), ("y", "")]:
         program.press(keys)
         program.wait_for(text)
         print(f"{time.monotonic() - started:.2f} s: {keys!r}")
@@ -47,6 +47,15 @@ assert boxes == valves | drains
 assert f"Would lose its supply ({2 * (BRANCHES - 1)})" in draft
 assert f"{BRANCHES - 1:,} valves to close have descriptions that mention a leak." in draft
 assert draft.count("description mentions a leak") == BRANCHES - 1
+
+# Five pumps are kept, and then a leak on the last one's branch puts the whole header in its section.
+steps = [("", "Start of the header")]
+for n in range(1, 6):
+    steps += [(f"p-{n}\r", f"P-{n} (Pump {n})"), (CTRL_K, f"P-{n} is kept")]
+steps += [("\r", f"{BRANCHES:,} valves"), ("h-0\r", "H-0 (Start of the header)")]
+pages = draft_after(lines, steps, "Print 6 drafts?").split("\f")
+assert [page.split("To isolate:  ")[1].split()[0] for page in pages] == ["P-1", "P-2", "P-3", "P-4", "P-5", "H-0"]
+assert [f"Valves to close ({BRANCHES})" in page for page in pages] == [False] * 4 + [True] * 2
 
 # Each consumer has its own closed tie to a standby header, which is closed off as well.
 lines = [

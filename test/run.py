@@ -2,7 +2,7 @@
 """Types into the built program, as the README's example does."""
 from pathlib import Path
 
-from terminal import CTRL_P, CTRL_Q, CTRL_T, Program
+from terminal import CTRL_K, CTRL_P, CTRL_Q, CTRL_T, Program
 
 PLANT = str(Path(__file__).resolve().parent.parent / "plants" / "feed-unit.plant")
 
@@ -29,6 +29,19 @@ steps = [(f"v111{CTRL_T}", "closed today"), ("\r/p101a\r", "4 items outside lose
 assert run(steps + [(CTRL_P, "Print the draft?"), ("y", "")]) == 0
 draft = Path("draft.txt").read_text()
 assert "Positions to confirm first (1)\n  [ ]  V-111" in draft and "R-130" in draft, draft
+
+# A kept draft comes first, and has a leak that was marked after it was kept.
+steps = [(f"p101a\r{CTRL_K}", "1 draft kept"), ("an104\r\r", "V-104 is marked"), ("e120\r", "Feed cooler")]
+assert run(steps + [(CTRL_P, "Print 2 drafts?"), ("y", "")]) == 0
+pump, cooler = Path("draft.txt").read_text().split("\f")
+for page, title in [(pump, "P-101A"), (cooler, "E-120")]:
+    assert page.startswith(f"DRAFT ISOLATION LIST - FOR REVIEW\n\nTo isolate:  {title} "), page
+    assert page.endswith("Date: __________\n"), page
+assert "Valves to close (3)" in pump and "[ ]  V-104" not in pump, pump
+
+# Ctrl-Q prints no kept draft.
+assert run(steps + [(CTRL_Q, "")]) == 0
+assert Path("draft.txt").read_text() == ""
 
 # With no boundary, nothing is printed.
 assert run([("r130\r", "NO BOUNDARY"), (CTRL_P, "no draft"), ("y" + CTRL_Q, "")]) == 0

@@ -9,7 +9,7 @@ import termios
 import time
 
 ESCAPE_CODE = re.compile(r"\x1b\[[0-9;?<>=]*[ -/]*[@-~]")
-CTRL_P, CTRL_Q, CTRL_T = "\x10", "\x11", "\x14"
+CTRL_K, CTRL_P, CTRL_Q, CTRL_T = "\x0b", "\x10", "\x11", "\x14"
 
 
 def set_rows(terminal, rows):
