@@ -1154,3 +1154,16 @@ test "after any keeping, marking and switching, what's printed is what the scree
     if not frame.text().contains("NO BOUNDARY") { desk.expect_batch(kept, open) }
   }
 }
+
+// Random marks seldom take away some boundaries and spare others.
+test "so it is when several kept items have lost their boundaries, wherever they come" {
+  tags = each(["P-101A", "E-120", "ST-101A", "AN-104"], ["AN-104", "ST-101A", "E-120", "P-101A"])
+  var desk = Desk((140, 50))
+  for tag in tags { _ = desk.press("{tag}\r{ctrl_k}") }
+  expect desk.press("p101a\r\r{home}{down}{down}\r").text().contains("NO BOUNDARY")
+
+  open = each("E-120", "P-101B")
+  expect not desk.press("{open}\r").text().contains("NO BOUNDARY")
+  plant = feed_unit()
+  desk.expect_batch(tags.map(tag => id_of(plant, tag)), id_of(plant, open))
+}
