@@ -60,6 +60,11 @@ pub type App {
   // Only isolating valves are switched, and nothing else that the operator does changes a position.
   claim every id in @switched { id < @plant.items.size and @plant.items[id].kind is :valve }
   claim every method except [switch_selection] { identical(@switched, old @switched) }
+  // No draft is kept twice, and nothing else that the operator does keeps one or takes one back.
+  claim every id in @kept {
+    id < @plant.items.size and @kept.count(each => each == id) == 1
+  }
+  claim every method except [keep_or_take_back] { @kept == old @kept }
 
 pub fn App.new(take plant: Plant) -> App {
   index = Index(plant)
@@ -187,6 +192,16 @@ pub fn App.switch_selection(edit self) {
 }
 
 pub fn App.keep_or_take_back(edit self) {
+  claim match old @report {
+    some(shown) if (old @kept).has(shown.job.target) =>
+      @kept == (old @kept).filter(id => id != shown.job.target)
+    some(shown) if shown.outcome is :enclosed(_) => @kept == old @kept + [shown.job.target]
+    else => @kept == old @kept
+  }
+
+  // The rows, the selection and all else stay as they are.
+  claim identical(self, App { ..old self, kept: @kept, notice: @notice })
+
   report = @report else return
   target = report.job.target
   tag = @plant.items[target].tag
@@ -203,6 +218,27 @@ pub fn App.keep_or_take_back(edit self) {
 
 // A report on each kept item and then on the open one, for the marks and positions as they are now.
 pub fn App.reports_to_print(self) -> List<Frozen<Report>> {
+  claim if @report is some(open) {
+    items = result.map(report => report.job.target)
+    items == if @kept.has(open.job.target) { @kept } else { @kept + [open.job.target] }
+  }
+
+  // No item comes twice, and no report misses a mark or a position, whenever its item was kept.
+  claim every a in 0..result.size {
+    every b in 0..a { result[a].job.target != result[b].job.target }
+  }
+
+  claim every report in result {
+    report.is_true_of(@plant)
+      and identical(report.job.marked_leaks, @marked_leaks)
+      and identical(report.switched, @switched)
+  }
+
+  // With nothing kept, there's just the report that's on show.
+  claim if @kept.is_empty() and @report is some(open) {
+    result.size == 1 and identical(result[0], open)
+  }
+
   shown = @report else return []
   var targets = copy @kept
   targets.push_unique(shown.job.target)

@@ -18,6 +18,11 @@ const printed_roles: List<Role> = [
 
 // The drafts that there are for these reports, with a form feed between each two.
 pub fn pages(plant: Plant, reports: [Frozen<Report>], file_name: Str, now: Moment) -> Text {
+  claim result == reports.filter_map(report => text(plant, report, file_name, now)).join("\x0c")
+
+  // A draft that's printed alone has nothing added to it.
+  claim if reports.size == 1 { result == (text(plant, reports[0], file_name, now) else "") }
+
   reports.filter_map(report => text(plant, report, file_name, now)).join("\x0c")
 }
 

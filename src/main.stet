@@ -25,6 +25,10 @@ const time_to_stop = 5s
 claim never uses Stdout except [io.write_stdout, run_on_screen, cli.read, cli.report]
 claim before io.write_stdout(bytes) { last draft.pages returned pages and bytes == pages.bytes }
 
+// They're printed only once the question has been answered with a y.
+claim never uses Stdout except [print_drafts, run_on_screen, cli.read, cli.report]
+claim before print_drafts(app, _) { app.printing is :confirmed }
+
 // Returns none once it has said what's wrong with the file.
 fn load(file: cli.File) -> Plant? {
   text = io.read_text(file.path()) catch e {
@@ -57,6 +61,12 @@ fn run_on_screen(edit app: App) -> ui.Ending {
 }
 
 fn print_drafts(app: App, file: cli.File) -> u8 {
+  claim before draft.pages(plant, reports, _, _) {
+    identical(plant, app.plant)
+      and last App.reports_to_print returned due
+      and identical(reports, due)
+  }
+
   pages = draft.pages(app.plant, app.reports_to_print(), file.text(), Clock.now())
   if pages.is_empty() {
     panic("printing is only offered for an open item that has a boundary")
@@ -70,6 +80,8 @@ fn print_drafts(app: App, file: cli.File) -> u8 {
 }
 
 fn main() -> u8 {
+  claim io.write_stdout.calls.size <= 1
+
   options = cli.read<Options>("isolate") catch e { return cli.report(e) }
   var app = App.new(load(options.plant) else return 1)
   ending = run_on_screen(edit app) catch e {

@@ -47,11 +47,12 @@ fn row_columns(app: App, report: Report, width: Size) -> [ui.TableColumn; 4] {
 }
 
 pub fn show(edit app: App) {
-  // It takes a key that's in no tag or word to change a mark or a position, to ask about printing,
-  // or to quit.
+  // It takes a key that's in no tag or word to change a mark or a position, to keep a draft or take
+  // it back, to ask about printing, or to quit.
   claim before App.open_selection(_) { ui.is_pressed(:enter) returned true }
   claim before App.unmark_selection(_) { ui.is_pressed(:delete) returned true }
   claim before App.switch_selection(_) { ui.is_pressed(:char('t'), :ctrl) returned true }
+  claim before App.keep_or_take_back(_) { ui.is_pressed(:char('k'), :ctrl) returned true }
   claim before App.ask_to_print(_) { ui.is_pressed(:char('p'), :ctrl) returned true }
   claim before ui.quit() {
     was_asked = (old app).printing is :asking(_) or App.ask_to_print called
