@@ -205,3 +205,27 @@ test "with nothing kept, there's just the one draft" {
   pages = pages_after(["e120{ctrl_k}", "\x1b", "p101a\r{ctrl_k}{ctrl_k}{ctrl_p}y"])
   expect pages == [alone("P-101A")]
 }
+
+const bypass_warning = "Don't open V-122 while P-101B is isolated."
+
+// What a page says of the others that are printed with it.
+fn lines_on_others(page: Str) -> List<Text> {
+  lines = page.lines().map(line => Text(line))
+  lines.filter(line => line.starts_with("Printed with") or line.starts_with("Don't open"))
+}
+
+test "each page names the others, and warns once of an offered valve that one of them closes" {
+  pages = pages_after(["p101b\r{ctrl_k}p101a\r{ctrl_k}e120\r{ctrl_p}y"])
+  expect pages.map(page => lines_on_others(page)) == [
+    ["Printed with: P-101A, E-120"],
+    ["Printed with: P-101B, E-120"],
+    ["Printed with: P-101B, P-101A", bypass_warning],
+  ]
+  expect pages[2].count("could be fed by opening V-122") == 2
+}
+
+test "an offered valve that no other page closes isn't warned of" {
+  pages = pages_after(["p101a\r{ctrl_k}e120\r{ctrl_p}y"])
+  expect pages.map(page => lines_on_others(page))
+    == [["Printed with: E-120"], ["Printed with: P-101A"]]
+}
