@@ -4,7 +4,7 @@ import system { FakeDisk, FakeEnv, FakeLog, FakeStdin, FakeStdout }
 import unix { FakeStderr, FakeTerminal }
 import ./isolation { Job }
 import ./report { Report }
-import ./samples
+import ./samples { tags_under }
 
 const down = "\x1b[B"
 const home = "\x1b[H"
@@ -150,17 +150,11 @@ fn alone(tag: Str, leaks: [Str] = [], switched: [Str] = []) -> Text {
   draft.text(plant, report, "unit.plant", Clock.now()) else panic("it has a boundary")
 }
 
-// The tags that a page lists under a heading.
-fn tags_under(page: Str, heading: Str) -> Text {
-  rest = page.cut_text("\n{heading}\n").1 else panic("there's no {heading}")
-  rest.cut_text("\n\n").0.lines().map(line => Text(line[7..].cut(' ').0)).join(" ")
-}
-
 test "a kept draft is printed before the open item's, each a whole page with the time of printing" {
   pages = pages_after(["p101a\r{ctrl_k}", "e120\r", ctrl_p, "y{each("", ctrl_k)}"])
   expect pages == [alone("P-101A"), alone("E-120")]
-  expect tags_under(pages[0], "Valves to close (4)") == "V-101 V-103 V-104 V-102"
-  expect tags_under(pages[1], "Valves to close (2)") == "V-120 V-121"
+  expect tags_under(pages[0], "Valves to close (4)").join(" ") == "V-101 V-103 V-104 V-102"
+  expect tags_under(pages[1], "Valves to close (2)").join(" ") == "V-120 V-121"
 }
 
 test "the open item's draft isn't printed again if it's kept" {
@@ -177,16 +171,16 @@ test "every draft starts from today's positions" {
   pages = pages_after(["v111{ctrl_t}", "\x1b", "p101a\r{ctrl_k}e120\r{ctrl_p}y"])
   expect pages == [alone("P-101A", switched: ["V-111"]), alone("E-120", switched: ["V-111"])]
   for page in pages {
-    expect tags_under(page, "Positions to confirm first (1)") == "V-111"
+    expect tags_under(page, "Positions to confirm first (1)").join(" ") == "V-111"
   }
 
-  expect tags_under(pages[0], "Would lose its supply (4)") == "AN-104 E-120 R-130 PH-1"
+  expect tags_under(pages[0], "Would lose its supply (4)").join(" ") == "AN-104 E-120 R-130 PH-1"
 }
 
 test "a kept draft has the marks and positions that came after it was kept" {
   pages = pages_after(["p101a\r{ctrl_k}", "an104\r\r", "v111{ctrl_t}\r/e120\r{ctrl_p}y"])
   expect pages == [alone("P-101A", ["V-104"], ["V-111"]), alone("E-120", ["V-104"], ["V-111"])]
-  expect tags_under(pages[0], "Valves to close (3)") == "V-101 V-103 V-102"
+  expect tags_under(pages[0], "Valves to close (3)").join(" ") == "V-101 V-103 V-102"
 }
 
 test "a kept item that has lost its boundary has no page, and no form feed" {
