@@ -1,10 +1,5 @@
 # Notes
 
-## Open questions
-- What should become of a kept draft if a leak that I mark later leaves its item with no boundary? The
-  ticket prints every kept draft, but rule 3 forbids this one. For now it stays kept and isn't printed,
-  the question after Ctrl-P names it, and the others are printed. Printing could be refused instead.
-
 ## Rules that must always hold
 1. Every recorded pipe path into the enclosed section crosses a valve on my list. That includes
    bypasses, valves that are normally closed, and paths against the flow.
@@ -28,6 +23,8 @@
     inside it, or switched to closed.
 12. No item's draft is printed twice in one run.
 13. With nothing kept, printing gives the open item's draft alone, with no form feed.
+14. No page offers a valve that another page of the same printing lists to close, without saying so. A
+    draft that's printed alone says nothing of other jobs.
 
 ## Other rules
 - Opening a valve's row marks it as leaking. A mark lasts until the program ends, and isn't written to
@@ -59,6 +56,7 @@
   among them. It needs an open item that has a boundary. Declining leaves the kept drafts kept.
 - The drafts go to standard output, as the program ends. Each is a whole page, they all have the same
   time, and there's one form feed between each two.
+- A page's `Don't open` lines go by the order of the other pages, and then of their valves to close.
 - A line is refused if a quote leaves it unclear where the description ends, even where that's
   harmless, as in `"Pump "A" suction"`.
 - Losses go by connections alone, with no pumps or rates.

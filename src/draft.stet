@@ -18,16 +18,23 @@ const printed_roles: List<Role> = [
 
 // The drafts that there are for these reports, with a form feed between each two.
 pub fn pages(plant: Plant, reports: [Frozen<Report>], file_name: Str, now: Moment) -> Text {
-  claim result == reports.filter_map(report => text(plant, report, file_name, now)).join("\x0c")
+  claim result
+    == reports.filter_map(report => text(plant, report, file_name, now, reports)).join("\x0c")
 
   // A draft that's printed alone has nothing added to it.
   claim if reports.size == 1 { result == (text(plant, reports[0], file_name, now) else "") }
 
-  reports.filter_map(report => text(plant, report, file_name, now)).join("\x0c")
+  reports.filter_map(report => text(plant, report, file_name, now, reports)).join("\x0c")
 }
 
-// There's no draft for a job that has no boundary.
-pub fn text(plant: Plant, report: Report, file_name: Str, now: Moment) -> Text? {
+// There's no draft for a job that has no boundary. `printing` has the reports that go out together.
+pub fn text(
+  plant: Plant,
+  report: Report,
+  file_name: Str,
+  now: Moment,
+  printing: [Frozen<Report>] = [],
+) -> Text? {
   claim (result is none) == (report.outcome is :open(_))
 
   if report.outcome is :open(_) { return none }
@@ -47,7 +54,30 @@ pub fn text(plant: Plant, report: Report, file_name: Str, now: Moment) -> Text? 
   footer = "Checked against drawing: ______________  By: ______________  Date: __________\n"
   groups = printed_roles.filter_map(role => group(plant, report, role))
   warning = if report.leak_warning() is some(line) { "{line}\n\n" } else { "" }
-  "{header}\n{warning}{groups.join("\n")}\n{footer}"
+  "{header}\n{other_jobs(plant, report, printing)}{warning}{groups.join("\n")}\n{footer}"
+}
+
+// Nothing records which jobs overlap, so a page names those that it's printed with, and each valve
+// that it offers and they close.
+fn other_jobs(plant: Plant, report: Report, printing: [Frozen<Report>]) -> Text {
+  offered = Set.of(report.rows.filter(row => row.role is :could_open).map(row => row.item))
+  var tags = List<Text>(), warnings = ""
+  for other in printing {
+    :enclosed(section) = other.outcome else continue
+    if other.job.target == report.job.target { continue }
+
+    tag = plant.items[other.job.target].tag
+    tags.push(tag)
+    for valve in section.boundary {
+      if offered.has(valve) {
+        warnings.add("Don't open {plant.items[valve].tag} while {tag} is isolated.\n")
+      }
+    }
+  }
+
+  if tags.is_empty() { return "" }
+  caveat = "This draft's losses and offers don't allow for those jobs."
+  "Printed with: {tags.join(", ")}\n{caveat}\n{warnings}\n"
 }
 
 fn group(plant: Plant, report: Report, role: Role) -> Text? {

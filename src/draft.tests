@@ -1,7 +1,8 @@
 import random
 import ./isolation { Job }
+import ./paper { expect_printed_together }
 import ./plant { Id }
-import ./samples { feed_unit, id_of, random_valid_plant, random_valves, tags_under }
+import ./samples { feed_unit, id_of, random_valid_plant, random_valves }
 
 fn draft_for(target: Str, leaks: [Str] = [], switched: [Str] = []) -> Text? {
   plant = feed_unit()
@@ -102,54 +103,6 @@ test "a form feed in a file's name doesn't start a page" {
   expect pages(plant, reports, "a\x0cb", Moment.epoch()).count("\x0c") == 1
 }
 
-fn tag_of(page: Str) -> Text {
-  rest = page.cut_text("To isolate:  ").1 else panic("a page names its item")
-  Text(rest.words().first() else panic("an item has a tag"))
-}
-
-// Every valve that the page speaks of opening, in a note or in a row of its own.
-fn offered_on(page: Str) -> Set<Text> {
-  var valves = Set.of(tags_under(page, "Could be opened to keep a supply"))
-  for line in page.lines() {
-    if line.cut_text("could be fed by opening ").1 is some(tags) {
-      valves.extend(tags.split_text(", ").map(tag => Text(tag)))
-    }
-  }
-
-  valves
-}
-
-// Reads the pages against each other, as a reviewer would. Above its lists, each has to have just
-// the lines on the others that are due, and apart from those be what it would be alone.
-fn expect_no_silent_clash(plant: Plant, reports: [Frozen<Report>]) {
-  alone = reports.filter_map(report => text(plant, report, "", Moment.epoch()))
-  printed = pages(plant, reports, "", Moment.epoch())
-  if alone.size <= 1 {
-    expect printed == alone.join("")
-    return
-  }
-
-  expect printed.count("\x0c") == alone.size - 1
-  for at, page in printed.split_text("\x0c").list() {
-    others = alone[..at] + alone[at + 1..]
-    var warnings = List<Text>()
-    for other in others {
-      for valve in offered_on(page).intersection(Set.of(tags_under(other, "Valves to close"))) {
-        warnings.push("Don't open {valve} while {tag_of(other)} is isolated.")
-      }
-    }
-
-    (head, rest) = page.cut_text("Printed with: ")
-    expect head.ends_with("It isn't a permit to work.\n\n")
-    (said, lists) = (rest else "").cut_text("\n\n")
-    lines = said.lines().map(line => Text(line))
-    expect lines[0] == others.map(other => tag_of(other)).join(", ")
-    expect lines[1] == "This draft's losses and offers don't allow for those jobs."
-    expect lines[2..].sorted() == warnings.sorted()
-    expect "{head}{lists else ""}" == alone[at]
-  }
-}
-
 test "no page offers a valve that another closes without saying so, on any plant" (seed: u64) {
   set_time_limit(120s)
   var rng = random.new(seed)
@@ -159,5 +112,9 @@ test "no page offers a valve that another closes without saying so, on any plant
   var targets = plant.ids()
   rng.shuffle(edit targets)
   reports = targets.map(target => Frozen.of(Report(plant, Job { target, marked_leaks }, switched)))
-  for count in [1, 2, 3, reports.size] { expect_no_silent_clash(plant, reports.first_items(count)) }
+  for count in [1, 2, 3, reports.size] {
+    printing = reports.first_items(count)
+    alone = printing.filter_map(report => text(plant, report, "", Moment.epoch()))
+    expect_printed_together(pages(plant, printing, "", Moment.epoch()), alone)
+  }
 }

@@ -3,8 +3,9 @@ import sockets { FakeSignals }
 import system { FakeDisk, FakeEnv, FakeLog, FakeStdin, FakeStdout }
 import unix { FakeStderr, FakeTerminal }
 import ./isolation { Job }
+import ./paper { tags_under }
 import ./report { Report }
-import ./samples { tags_under }
+import ./samples
 
 const down = "\x1b[B"
 const home = "\x1b[H"
@@ -150,26 +151,41 @@ fn alone(tag: Str, leaks: [Str] = [], switched: [Str] = []) -> Text {
   draft.text(plant, report, "unit.plant", Clock.now()) else panic("it has a boundary")
 }
 
+// The page, with the paragraph that it gains by being printed with these items.
+fn beside(page: Str, others: Str, warnings: Str = "") -> Text {
+  caveat = "This draft's losses and offers don't allow for those jobs."
+  page.replace("to work.\n\n", "to work.\n\nPrinted with: {others}\n{caveat}\n{warnings}\n")
+}
+
+const bypass_warning = "Don't open V-122 while P-101B is isolated."
+
 test "a kept draft is printed before the open item's, each a whole page with the time of printing" {
   pages = pages_after(["p101a\r{ctrl_k}", "e120\r", ctrl_p, "y{each("", ctrl_k)}"])
-  expect pages == [alone("P-101A"), alone("E-120")]
+  expect pages == [beside(alone("P-101A"), "E-120"), beside(alone("E-120"), "P-101A")]
   expect tags_under(pages[0], "Valves to close (4)").join(" ") == "V-101 V-103 V-104 V-102"
   expect tags_under(pages[1], "Valves to close (2)").join(" ") == "V-120 V-121"
 }
 
 test "the open item's draft isn't printed again if it's kept" {
   pages = pages_after(["e120\r{ctrl_k}p101b\r{ctrl_k}p101a\r{ctrl_k}", "p101b\r{ctrl_p}y"])
-  expect pages == [alone("E-120"), alone("P-101B"), alone("P-101A")]
+  expect pages == [
+    beside(alone("E-120"), "P-101B, P-101A", "{bypass_warning}\n"),
+    beside(alone("P-101B"), "E-120, P-101A"),
+    beside(alone("P-101A"), "E-120, P-101B"),
+  ]
 }
 
 test "a draft that was taken back and kept again is printed last" {
   pages = pages_after(["p101a\r{ctrl_k}e120\r{ctrl_k}", "p101a\r{ctrl_k}{ctrl_k}{ctrl_p}y"])
-  expect pages == [alone("E-120"), alone("P-101A")]
+  expect pages == [beside(alone("E-120"), "P-101A"), beside(alone("P-101A"), "E-120")]
 }
 
 test "every draft starts from today's positions" {
   pages = pages_after(["v111{ctrl_t}", "\x1b", "p101a\r{ctrl_k}e120\r{ctrl_p}y"])
-  expect pages == [alone("P-101A", switched: ["V-111"]), alone("E-120", switched: ["V-111"])]
+  expect pages == [
+    beside(alone("P-101A", switched: ["V-111"]), "E-120"),
+    beside(alone("E-120", switched: ["V-111"]), "P-101A"),
+  ]
   for page in pages {
     expect tags_under(page, "Positions to confirm first (1)").join(" ") == "V-111"
   }
@@ -179,11 +195,14 @@ test "every draft starts from today's positions" {
 
 test "a kept draft has the marks and positions that came after it was kept" {
   pages = pages_after(["p101a\r{ctrl_k}", "an104\r\r", "v111{ctrl_t}\r/e120\r{ctrl_p}y"])
-  expect pages == [alone("P-101A", ["V-104"], ["V-111"]), alone("E-120", ["V-104"], ["V-111"])]
+  expect pages == [
+    beside(alone("P-101A", ["V-104"], ["V-111"]), "E-120"),
+    beside(alone("E-120", ["V-104"], ["V-111"]), "P-101A"),
+  ]
   expect tags_under(pages[0], "Valves to close (3)").join(" ") == "V-101 V-103 V-102"
 }
 
-test "a kept item that has lost its boundary has no page, and no form feed" {
+test "a kept item that has lost its boundary has no page or form feed, and isn't named" {
   lose_boundary = "p101a\r{ctrl_k}\r{home}{down}{down}\r"
   pages = pages_after([lose_boundary, "e120\r{ctrl_p}y"])
   expect pages == [alone("E-120", ["V-101", "V-100"])]
@@ -199,8 +218,6 @@ test "with nothing kept, there's just the one draft" {
   pages = pages_after(["e120{ctrl_k}", "\x1b", "p101a\r{ctrl_k}{ctrl_k}{ctrl_p}y"])
   expect pages == [alone("P-101A")]
 }
-
-const bypass_warning = "Don't open V-122 while P-101B is isolated."
 
 // What a page says of the others that are printed with it.
 fn lines_on_others(page: Str) -> List<Text> {

@@ -40,15 +40,6 @@ pub fn id_of(plant: Plant, tag: Str) -> Id {
 
 pub fn tags_of(plant: Plant, ids: [Id]) -> Text { ids.map(id => plant.items[id].tag).join(" ") }
 
-// The tags that a draft lists under the heading that begins like this.
-pub fn tags_under(page: Str, heading: Str) -> List<Text> {
-  rest = page.cut_text("\n{heading}").1 else return []
-  rest.cut_text("\n\n").0
-    .lines()[1..]
-    .filter(line => line != "  None.")
-    .map(line => Text(line[7..].cut(' ').0))
-}
-
 // Builds a tangled plant, which needn't be one that a plant file could describe.
 pub fn random_plant(edit rng: random.Rng) -> Plant {
   kinds: List<Kind> = Kind.all + [:valve, :valve, :valve, :valve, :valve, :equipment, :equipment]

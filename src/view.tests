@@ -2,6 +2,7 @@
 import random
 import ./draft
 import ./isolation { Job }
+import ./paper { expect_printed_together }
 import ./plant { Id, Plant }
 import ./plant_file
 import ./samples {
@@ -1110,7 +1111,7 @@ fn Desk.expect_batch(edit self, kept: [Id], open: Id) {
     if has_boundary { pages.push(@draft()) } else { left_out.push(tag) }
   }
 
-  expect printed == pages.join("\x0c")
+  expect_printed_together(printed, pages)
   expect question.starts_with(
     if pages.size > 1 { "Print {pages.size} drafts?" } else { "Print the draft?" }
   )

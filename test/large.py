@@ -84,3 +84,11 @@ assert f"Positions to confirm first (1)\n  [ ]  T-{BRANCHES} " in draft
 assert f"Could be opened to keep a supply ({BRANCHES})" in draft
 offers = [line.split(" could be fed by opening ")[1] for line in draft.splitlines() if "could be fed" in line]
 assert offers == [f"STANDBY, T-{n}" for n in range(1, BRANCHES)] + ["STANDBY"]
+
+# The standby header's draft closes all of those valves, so the pump's warns of each.
+steps = [("", "Duty pump"), (f"s-0\r{CTRL_K}", "S-0 is kept"), ("pump\r", "could be fed")]
+header, pump = draft_after(lines, steps, "Print 2 drafts?").split("\f")
+offered = ["STANDBY"] + [f"T-{n}" for n in range(1, BRANCHES + 1)]
+warnings = [line for line in pump.splitlines() if line.startswith("Don't open")]
+assert warnings == [f"Don't open {valve} while S-0 is isolated." for valve in offered]
+assert "Don't open" not in header

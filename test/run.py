@@ -39,6 +39,13 @@ for page, title in [(pump, "P-101A"), (cooler, "E-120")]:
     assert page.endswith("Date: __________\n"), page
 assert "Valves to close (3)" in pump and "[ ]  V-104" not in pump, pump
 
+# A page that offers another page's valve to close says so.
+clash = [(f"p101b\r{CTRL_K}", "1 draft kept"), ("e120\r", "Feed cooler"), (CTRL_P, "Print 2 drafts?")]
+assert run(clash + [("y", "")]) == 0
+pump, cooler = Path("draft.txt").read_text().split("\f")
+assert "\nPrinted with: E-120\n" in pump and "Don't open" not in pump, pump
+assert cooler.count("\nDon't open V-122 while P-101B is isolated.\n") == 1, cooler
+
 # Ctrl-Q prints no kept draft.
 assert run(steps + [(CTRL_Q, "")]) == 0
 assert Path("draft.txt").read_text() == ""
