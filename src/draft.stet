@@ -2,8 +2,8 @@
 import printf
 import time
 import unicode
-import ./plant { Plant }
-import ./report { Report, Role, no_drain_warning }
+import ./plant { Id, Plant }
+import ./report { Report, Role, Row, no_drain_warning }
 
 const printed_roles: List<Role> = [
   :today,
@@ -60,24 +60,38 @@ pub fn text(
 // Nothing records which jobs overlap, so a page names those that it's printed with, and each valve
 // that it offers and they close.
 fn other_jobs(plant: Plant, report: Report, printing: [Frozen<Report>]) -> Text {
-  offered = Set.of(report.rows.filter(row => row.role is :could_open).map(row => row.item))
-  var tags = List<Text>(), warnings = ""
-  for other in printing {
-    :enclosed(section) = other.outcome else continue
-    if other.job.target == report.job.target { continue }
+  others = printing.filter(
+    other => other.job.target != report.job.target and other.outcome is :enclosed(_)
+  )
+  if others.is_empty() { return "" }
 
-    tag = plant.items[other.job.target].tag
-    tags.push(tag)
-    for valve in section.boundary {
-      if offered.has(valve) {
-        warnings.add("Don't open {plant.items[valve].tag} while {tag} is isolated.\n")
-      }
-    }
+  tags = others.map(other => plant.items[other.job.target].tag[..])
+  caveat = "This draft's losses and offers don't allow for those jobs."
+  warnings = clashes(report, others).map(clash => {
+    "Don't open {plant.items[clash.valve].tag} while {plant.items[clash.target].tag} is isolated.\n"
+  })
+
+  "Printed with: {tags.join(", ")}\n{caveat}\n{warnings.join("")}\n"
+}
+
+// A valve that one page offers, and the item whose page lists it to close.
+type Clash { valve: Id, target: Id }
+
+fn clashes(report: Report, others: [Frozen<Report>]) -> List<Clash> {
+  claim every clash: Clash {
+    result.has(clash)
+      == (report.rows.has(Row { role: :could_open, item: clash.valve }) and any other in others {
+        other.job.target == clash.target
+          and other.rows.has(Row { role: :boundary, item: clash.valve })
+      })
   }
 
-  if tags.is_empty() { return "" }
-  caveat = "This draft's losses and offers don't allow for those jobs."
-  "Printed with: {tags.join(", ")}\n{caveat}\n{warnings}\n"
+  offered = Set.of(report.rows.filter(row => row.role is :could_open).map(row => row.item))
+  others.flat_map(other => {
+    other.rows
+      .filter(row => row.role is :boundary and offered.has(row.item))
+      .map(row => Clash { valve: row.item, target: other.job.target })
+  })
 }
 
 fn group(plant: Plant, report: Report, role: Role) -> Text? {
