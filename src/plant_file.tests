@@ -49,6 +49,14 @@ test "a leak that's recorded wrongly is never taken for a description" {
   expect problems_in("drain D-1 leaking") == ["1: only a valve can be recorded as leaking"]
 }
 
+test "a one-way valve can be closed, but not leaking, and no other fitting can be either" {
+  expect problems_in("one-way N closed\nsource A\noutlet B\npipe A -> N -> B") == []
+  expect problems_in("one-way N {each("leaking", "closed leaking", "leaking closed")}")
+    == ["1: only a valve can be recorded as leaking"]
+  expect problems_in("{each("drain", "junction")} N closed")
+    == ["1: only a valve can be recorded as closed"]
+}
+
 test "what's written between two descriptions is never taken for a part of one" {
   line = each(
     `valve V1 "2" leaking "Suction"`,

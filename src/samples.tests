@@ -34,6 +34,20 @@ pub const spare_pump_file = """
   pipe TK -> B-1 -> P-B -> B-2 -> BURNER
   """
 
+// Only what RV relieves could get from S2 to C.
+pub const relief_file = """
+  source S1
+  source S2
+  valve V1
+  equipment P
+  valve V2
+  junction J
+  consumer C
+  one-way RV closed
+  pipe S1 -> V1 -> P -> V2 -> J -> C
+  pipe S2 -> RV -> J
+  """
+
 pub fn id_of(plant: Plant, tag: Str) -> Id {
   plant.items.find_where(item => item.tag == tag) else panic("there's no {tag}")
 }
