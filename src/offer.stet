@@ -95,9 +95,10 @@ pub spec fn is_sound_offer(
     and is_supplied(plant, without(closed + section.boundary, valves), id)
 }
 
-// It's normally closed, and still closed, so it wasn't switched.
+// It's an isolating valve that's normally closed, and still closed, so it wasn't switched.
 spec fn may_be_offered(plant: Plant, closed: [Id], section: Section, valve: Id) -> Bool {
   valve < plant.items.size
+    and plant.items[valve].kind is :valve
     and plant.items[valve].is_closed
     and closed.has(valve)
     and not section.boundary.has(valve)

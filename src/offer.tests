@@ -42,7 +42,7 @@ test "four valves are offered, but not five" {
 }
 
 // One pump feeds a header, whose items are also tied to each other and to the sources by runs of
-// valves. Most of those are closed. The pump is item 3.
+// valves. Most of those are closed, and a few are one-way. The pump is item 3.
 fn random_tied_plant(edit rng: random.Rng) -> Plant {
   kinds: List<Kind> = [:source, :source, :valve, :equipment, :valve]
   var items = kinds.map(kind => Item { tag: "", kind })
@@ -60,7 +60,8 @@ fn random_tied_plant(edit rng: random.Rng) -> Plant {
     for _ in 0..1 + rng.below(5) {
       pipes.push(Pipe { from: here, to: items.size, is_two_way })
       here = items.size
-      items.push(Item { tag: "", kind: :valve, is_closed: rng.below(4) > 0 })
+      kind: Kind = if not is_two_way and rng.below(8) == 0 { :one_way } else { :valve }
+      items.push(Item { tag: "", kind, is_closed: rng.below(4) > 0 })
     }
 
     pipes.push(Pipe { from: here, to: pick(edit rng, hubs), is_two_way })
@@ -102,7 +103,8 @@ test "an offer is one of the best routes, and there's one just if that takes fou
     :enclosed(section) = isolation.isolate(plant, Job { target, marked_leaks }) else continue
     unsupplied = flow.losses(plant, closed, section).unsupplied
     offers = find(plant, closed, section, unsupplied)
-    barred = section.boundary + closed.filter(id => switched.has(id))
+    barred =
+      section.boundary + closed.filter(id => switched.has(id) or plant.items[id].kind is :one_way)
     for id in unsupplied {
       ways = [0, 1].flat_map(source => model_ways(plant, [source], id, closed, barred))
       fewest = ways.map(way => way.size).min()
