@@ -4,6 +4,7 @@
 1. Every recorded pipe path into the enclosed section crosses a valve on my list. That includes
    bypasses, valves that are normally closed, and paths against the flow.
 2. A leaking valve, a one-way valve or the valve that I'm working on is never part of my boundary.
+   A one-way valve that's closed is no exception, and a path through it is still a path.
 3. If there's no boundary, I'm shown a real open path, and no draft is printed. If there is one, I'm
    never told that there isn't.
 4. I'm told of every drain inside the boundary, and never sent to one that's outside it.
@@ -20,7 +21,7 @@
 10. Switching a valve never changes the valves to close, the drains, the leaks or an open path.
     Positions and leak marks never change each other.
 11. Opening just the valves that a note offers does keep that item supplied. None is on the boundary,
-    inside it, or switched to closed.
+    inside it, one-way, or switched to closed.
 12. No item's draft is printed twice in one run.
 13. With nothing kept, printing gives the open item's draft alone, with no form feed.
 14. No page offers a valve that another page of the same printing lists to close, without saying so. A
@@ -36,8 +37,8 @@
 - Both kinds of loss are worked out as if the plant file recorded today's positions. A boundary valve
   that's closed today is still a valve to close.
 - An item that would lose its supply is offered the fewest valves that would keep it fed, if that's
-  four or fewer, in the order of flow. Of equally few, any one set will do. Only valves that are
-  normally closed, and still closed, are offered, whether or not they leak.
+  four or fewer, in the order of flow. Of equally few, any one set will do. Only isolating valves that
+  are normally closed, and still closed, are offered, whether or not they leak.
 - Each item's offer is worked out by itself, and is only about its supply. It doesn't remove the
   loss, or promise a way out. Nothing is offered for an item that's listed as having no way out.
 - Where there's a boundary, the `COULD OPEN` rows and then the `TODAY` rows follow the losses, each in

@@ -19,9 +19,13 @@ pub fn find(plant: Plant, closed: [Id], section: Section, unsupplied: [Id]) -> O
     unsupplied.has(id) and is_sound_offer(plant, closed, section, valves, id)
   }
 
-  // A valve that's been switched to closed may be holding another job's isolation.
+  // A valve that's been switched to closed may be holding another job's isolation, and nobody can
+  // open a one-way valve.
   var can_open = List.filled(plant.items.size, false)
-  for valve in closed { can_open[valve] = plant.items[valve].is_closed }
+  for valve in closed {
+    can_open[valve] = plant.items[valve].kind is :valve and plant.items[valve].is_closed
+  }
+
   for id in section.boundary + section.inside { can_open[id] = false }
 
   prove every id in 0..can_open.size {

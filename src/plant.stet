@@ -24,7 +24,7 @@ pub data Item {
   tag: Text,
   kind: Kind,
   description: Text = "",
-  // Whether it's a valve that's kept closed in normal running, as a bypass is.
+  // Whether it's a valve that's kept closed in normal running, as a bypass or a relief valve is.
   is_closed: Bool = false,
   is_leaking: Bool = false,
 }

@@ -163,7 +163,7 @@ fn parse_item(kind: Kind, text: Str) -> Item {
   (states, quoted) = rest.cut('"')
   for state in states.words() {
     match state {
-      "closed" if kind is :valve => item.is_closed = true
+      "closed" if kind is :valve | :one_way => item.is_closed = true
       "leaking" if kind is :valve => item.is_leaking = true
       "closed" | "leaking" => fail BadLine { message: "only a valve can be recorded as {state}" }
       else => fail BadLine {
