@@ -13,6 +13,8 @@ const up = "\x1b[A"
 const down = "\x1b[B"
 const end = "\x1b[F"
 const home = "\x1b[H"
+const page_up = "\x1b[5~"
+const page_down = "\x1b[6~"
 const escape = "\x1b"
 const delete = "\x1b[3~"
 const ctrl_k = "\x0b"
@@ -705,7 +707,7 @@ test "it does so on any plant, as keys are pressed and the terminal is resized" 
 }
 
 test "enlarging the terminal brings the list back as it was, whatever was pressed" {
-  (page_up, page_down, wheel_down) = ("\x1b[5~", "\x1b[6~", "\x1b[<65;5;4M")
+  wheel_down = "\x1b[<65;5;4M"
   var desk = Desk((80, 15))
   before = desk.press("p101a\r\r{down.repeat(3)}{up.repeat(3)}")
   expect selection(before).starts_with("LEAKING V-101") and listed(before, "CLOSE") == "V-102"
@@ -1219,4 +1221,45 @@ test "it's no boundary either, so a path through it is open" {
   expect listed(frame, "OPEN PATH") == "O2 RV P"
     and frame.text().contains("no draft can be printed")
   expect rows_on_screen(frame)[1] == "OPEN PATH RV normally closed; one-way, so it doesn't count"
+}
+
+// Presses the key until the screen stops changing, and returns each screen, from the present one.
+fn Desk.screens_by(edit self, key: Str) -> List<tui.Frame> {
+  var screens: List<tui.Frame> = [@press("")]
+  loop {
+    before = (screens[screens.size - 1].text(), @app.selected_row, @app.selected_match)
+    next = @press(key)
+    if (next.text(), @app.selected_row, @app.selected_match) == before { return screens }
+    screens.push(next)
+  }
+}
+
+// The labels and tags of the open item's rows that are on none of these screens.
+fn Desk.rows_missed(self, screens: [tui.Frame]) -> List<(Text, Text)> {
+  seen = screens.flat_map(frame => rows_on_screen(frame).map(row => start_of(row)))
+  report = @app.report else panic("an item is open")
+  rows_due(@app.plant, report).map(row => start_of(row)).filter(row => not seen.has(row))
+}
+
+test "paging either way shows every valve and consumer, where only some rows wrap" {
+  var file = "source S\nvalve M\nequipment H\npipe S -> M -> H\n"
+  for n in 1..=30 {
+    description = if n >= 13 { `"Branch isolation valve on the north rack"` } else { "" }
+    file.add("valve V-{n} {description}\nconsumer C-{n}\npipe H -> V-{n} -> C-{n}\n")
+  }
+
+  var desk = desk_for(file, (80, 24))
+  expect rows_of(desk.press("h\r"))[0].starts_with("Enclosed by 31 valves")
+  for key in [page_down, page_up] {
+    screens = desk.screens_by(key)
+    expect desk.rows_missed(screens) == [] and screens.size <= 8
+  }
+}
+
+test "Page Up from the end shows every drain of the sample" {
+  var desk = Desk((80, 20))
+  expect desk.press("p101a\r{down}\r{end}").text().contains("V-103 is marked")
+  screens = desk.screens_by(page_up)
+  expect desk.rows_missed(screens) == []
+  expect screens.any(frame => listed(frame, "DRAIN").contains("D-111"))
 }
