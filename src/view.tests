@@ -1263,3 +1263,71 @@ test "Page Up from the end shows every drain of the sample" {
   expect desk.rows_missed(screens) == []
   expect screens.any(frame => listed(frame, "DRAIN").contains("D-111"))
 }
+
+// A header whose branches have rows of many heights. Further along it the routes take more lines,
+// and some tags are longer, so the list's room and its columns both change as it's scrolled.
+fn random_header_file(edit rng: random.Rng) -> Text {
+  var file = "source S\nvalve M\nequipment H0\npipe S -> M -> H0\n", header = "H0", words = 0
+  for n in 1..=5 + rng.below(25) {
+    if rng.below(4) == 0 { words = pick(edit rng, [0, 0, 1, 7, 12]) }
+    if rng.below(3) == 0 {
+      file.add("junction HEADER-{n}\npipe {header} -> HEADER-{n}\n")
+      header = "HEADER-{n}"
+    }
+
+    valve = "{pick(edit rng, ["V", "V", "V", "V", "BRANCH-V"])}{n}"
+    file.add("valve {valve} \"{"rack ".repeat(words)}\"\n")
+    file.add("consumer C{n} \"{"bay ".repeat(pick(edit rng, [0, words]))}\"\n")
+    file.add("pipe {header} -> {valve} -> C{n}\n")
+  }
+
+  file
+}
+
+// A row's words, in an order that doesn't depend on where its columns wrap.
+fn sorted_words(row: Str) -> Text { row.words().list().sorted().join(" ") }
+
+// The positions in the open item's list of the rows that are on this screen with all of their
+// words.
+fn Desk.whole_rows(self, frame: tui.Frame) -> List<Int> {
+  screen = frame.text()
+  list = screen.cut_text("Note").1 else panic("the list is on show")
+  var shown: List<Text> = [""]  // The list may begin part of the way through a row.
+  for line in list.cut_text("│ ──").0.lines()[1..] {
+    words = line.replace("│", "").replace("┃", "")
+    is_first_line = Role.all.any(role => words.starts_with(" {role.label} "))
+    if is_first_line { shown.push(words) } else { shown[shown.size - 1].add(words) }
+  }
+
+  report = @app.report else panic("an item is open")
+  due = rows_due(@app.plant, report).map(row => sorted_words(row))
+  shown.filter_map(row => due.find(sorted_words(row)))
+}
+
+test "paging to either end shows the whole of every row on the way, however they wrap" (seed: u64) {
+  set_time_limit(120s)
+  var rng = random.new(seed)
+  var desk = desk_for(random_header_file(edit rng), (70 + rng.below(40), 19 + rng.below(12)))
+  _ = desk.press("h0\r{pick(edit rng, ["", down.repeat(9), end, "{end}{up.repeat(9)}"])}")
+  count = desk.app.report?.rows.size else panic("an item is open")
+  for key in pick(edit rng, [[page_down, page_up], [page_up, page_down]]) {
+    start = desk.app.selected_row
+    screens = desk.screens_by(key).map(frame => desk.whole_rows(frame))
+    seen = screens.flat_map(rows => rows)
+    (low, high) = if key == page_down { (start, count - 1) } else { (0, start) }
+    for at in low..=high { expect seen.has(at) }
+    expect desk.app.selected_row == if key == page_down { high } else { low }
+
+    // Pages may overlap, but before the last two, not so much that rows are seen twice on average.
+    repeated = screens[..max(screens.size - 2, 0)].flat_map(rows => rows)
+    expect repeated.size <= 2 * Set.of(repeated).size
+  }
+}
+
+test "paging through the search shows every match" {
+  var desk = Desk((each(50, 80), each(7, 8, 12, 24)))
+  for key in [page_down, page_up] {
+    rows = desk.screens_by(key).flat_map(frame => rows_of(frame))
+    for item in desk.app.plant.items { expect rows.any(row => row.starts_with("{item.tag} ")) }
+  }
+}
