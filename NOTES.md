@@ -26,6 +26,7 @@
 13. With nothing kept, printing gives the open item's draft alone, with no form feed.
 14. No page offers a valve that another page of the same printing lists to close, without saying so. A
     draft that's printed alone says nothing of other jobs.
+15. Paging from one end of a list to the other shows me every row.
 
 ## Other rules
 - Opening a valve's row marks it as leaking. A mark lasts until the program ends, and isn't written to
@@ -78,6 +79,8 @@
   `-_./` in them, but a tag that's typed exactly always comes first.
 - Text that's pasted on an item's screen is searched for whole, even if it begins with a space or a
   `/`. Its line breaks aren't taken for Enter.
+- On an item's screen, Page Down selects the last row in view and takes it to the top, and Page Up selects
+  the first and takes it to the bottom. With one row in view, or none, they move by a row.
 - There's room for the selected row if its first line is in view, with the whole of its tag. The
   summary, the route, a notice and the help line all get their room first. With no room, Ctrl-T
   does nothing. That goes for the search too, though it doesn't say that it's too small.

@@ -331,7 +331,36 @@ fn row_list(edit app: App, report: Report, width: Size, height: Size) -> Bool {
 
   if selected != app.selected_row { app.is_browsing = true }
   app.selected_row = selected
-  is_tag_whole and height > 1  // The first line has the columns' titles.
+  is_row_shown = is_tag_whole and height > 1  // The first line has the columns' titles.
+  if app.printing is :not_asked and (is_row_shown or app.is_browsing) {
+    paging(edit app, report.rows.size, is_row_shown)
+  }
+
+  is_row_shown
+}
+
+// The list's own paging moves by as many rows as are in view, which skips some if the next ones are
+// taller. This selects the row at the near edge, which may be cut off, and takes it to the far
+// edge. So the pages meet, whatever the heights turn out to be.
+fn paging(edit app: App, count: Size, is_row_shown: Bool) {
+  at = app.selected_row
+  (first, end) = if is_row_shown { ui.visible_items("rows") } else { (at, at + 1) }
+  ui.intercept_keys(event => {
+    match event {
+      :key(:page_down, :plain) => {
+        app.selected_row = min(max(end - 1, first + 1), count - 1)
+        ui.scroll_to("rows", app.selected_row)
+      }
+      :key(:page_up, :plain) => {
+        app.selected_row = max(min(first, end - 2), 0)
+        ui.scroll_to("rows", 0)  // The list then scrolls just far enough to show the selection.
+      }
+      else => return false
+    }
+
+    if app.selected_row != at { app.is_browsing = true }
+    true
+  })
 }
 
 // Returns whether the tag fits.

@@ -1324,6 +1324,30 @@ test "paging to either end shows the whole of every row on the way, however they
   }
 }
 
+// Here a row can be taller than the list, or be hidden by its own route.
+test "on a small screen, paging shows every row that the arrows can" (seed: u64) {
+  set_time_limit(120s)
+  var rng = random.new(seed)
+  var desk = desk_for(random_header_file(edit rng), (44 + rng.below(40), 11 + rng.below(8)))
+  _ = desk.press("h0\r")
+  if says_too_small(desk.press("")) { return }
+
+  out_of_reach = desk.rows_missed(desk.screens_by(down))
+  for key in [page_up, page_down] {
+    for row in desk.rows_missed(desk.screens_by(key)) { expect out_of_reach.has(row) }
+  }
+}
+
+test "pages are the same if their keys come all at once, and don't turn at the question" {
+  keys = each([page_down, page_down, page_down], [end, page_up, page_up], [page_down, up, page_up])
+  var slow = Desk((80, 16)), quick = Desk((80, 16))
+  _ = slow.press("p101a\r{down}\r{home}")
+  for key in keys { _ = slow.press(key) }
+  _ = quick.press("p101a\r{down}\r{home}{keys.join("")}{ctrl_p}{each(page_down, page_up)}")
+  expect quick.press(escape).text() == slow.press("").text()
+  expect quick.app.selected_row == slow.app.selected_row
+}
+
 test "paging through the search shows every match" {
   var desk = Desk((each(50, 80), each(7, 8, 12, 24)))
   for key in [page_down, page_up] {

@@ -73,12 +73,13 @@ for n in range(1, BRANCHES + 1):
         f"pipe S-{n - 1} <-> S-{n} -> T-{n} -> C-{n}",
     ]
 
-END = "\x1b[F"
+END, PAGE_UP, PAGE_DOWN = "\x1b[F", "\x1b[5~", "\x1b[6~"
 draft = draft_after(lines, [
     ("", "Duty pump"),
     ("pump\r", "could be fed by opening STANDBY, T-1"),
     (END, "COULD OPEN"),
-    (CTRL_T, f"T-{BRANCHES} now counts as open."),
+    (PAGE_UP, f"T-{BRANCHES - 20}"),
+    (PAGE_DOWN * 3 + CTRL_T, f"T-{BRANCHES} now counts as open."),
 ])
 assert f"Positions to confirm first (1)\n  [ ]  T-{BRANCHES} " in draft
 assert f"Could be opened to keep a supply ({BRANCHES})" in draft
