@@ -54,3 +54,19 @@ test "any item is the first match for its own tag, in either case" (seed: u64) {
     expect index.find(item.tag).first() == id and index.find(unicode.lower(item.tag)).first() == id
   }
 }
+
+// Pumps P1, P2 and so on, with these descriptions.
+fn pumps(descriptions: [Text]) -> Plant {
+  Plant.new(List.filled_by(descriptions.size, at => {
+    Item { tag: "P{at + 1}", kind: :equipment, description: descriptions[at] }
+  }))
+}
+
+test "a description that's typed in full comes before its twin" {
+  expect found(pumps(["Boiler feed pump A", "Boiler feed pump B"]), "Boiler feed pump B") == "P2 P1"
+  expect found(feed_unit(), "pump a discharge") == "V-102 J-2 J-3 D-102 V-112"
+}
+
+test "whole words come before parts of words" {
+  expect found(pumps(["Main feed pump 12", "Main feed pump 2, spare"]), "feed pump 2") == "P2 P1"
+}

@@ -1355,3 +1355,13 @@ test "paging through the search shows every match" {
     for item in desk.app.plant.items { expect rows.any(row => row.starts_with("{item.tag} ")) }
   }
 }
+
+test "typing a pump's description and Enter opens that pump, and not its twin" {
+  var desk = desk_for("""
+    source S
+    equipment P1 "Boiler feed pump A"
+    equipment P2 "Boiler feed pump B"
+    pipe S -> P1 -> P2
+    """)
+  expect desk.press("Boiler feed pump B\r").text().contains("P2 (Boiler feed pump B)")
+}
