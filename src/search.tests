@@ -70,3 +70,60 @@ test "a description that's typed in full comes before its twin" {
 test "whole words come before parts of words" {
   expect found(pumps(["Main feed pump 12", "Main feed pump 2, spare"]), "feed pump 2") == "P2 P1"
 }
+
+// The model: 1 if the description is just the words, 2 if it has each whole, and otherwise 3. It
+// tries every position, and knows only the letters and digits that the test draws.
+fn model_rank(description: Str, query: Str) -> Int {
+  (folded, typed) = (text_search.fold(description), text_search.fold(query))
+  if folded.words().list() == typed.words().list() { return 1 }
+
+  chars = " {folded} ".char_list()
+  is_each_whole = typed.words().all(word => {
+    sought = word.char_list()
+    var is_whole = false
+    for at in 1..chars.size - sought.size {
+      beside = [chars[at - 1], chars[at + sought.size]]
+      is_joined = beside.any(char => char is 'a'..='z' | '0'..='9' | 'ж' | '弁' | '٢')
+      if chars[at..at + sought.size] == sought and not is_joined { is_whole = true }
+    }
+
+    is_whole
+  })
+
+  if is_each_whole { 2 } else { 3 }
+}
+
+fn random_phrase(edit rng: random.Rng, pieces: [Text], most: Int) -> Text {
+  gaps: List<Text> = [" ", " ", " ", " ", "", "", "-", ", ", "—", "\u{a0} "]
+  var phrase = pick(edit rng, pieces)
+  for _ in 0..rng.below(most) { phrase.add(pick(edit rng, gaps) + pick(edit rng, pieces)) }
+  phrase
+}
+
+test "matches by description are in order of closeness, after those by tag" (seed: u64) {
+  var rng = random.new(seed)
+  all: List<Text> = ["a", "A", "Ä", "a\u{308}", "b", "2", "12", "Ж", "弁", "٢", "a-a", "(b)"]
+  pieces = List.filled_by(3, _ => pick(edit rng, all))
+  var items = List<Item>()
+  for id in 0..20 {
+    tag = "{pick(edit rng, ["X", "X", "X", "A", "B2"])}-{"x".repeat(id + 1)}"
+    description = random_phrase(edit rng, pieces, 4)
+    items.push(Item { tag, kind: pick(edit rng, Kind.all), description })
+  }
+
+  index = Index(Plant.new(items))
+  tags_only = Index(Plant.new(items.map(item => Item { ..item, description: "" })))
+  for _ in 0..10 {
+    query = random_phrase(edit rng, pieces, 3) + pick(edit rng, ["", " "])
+    by_tag = tags_only.find(query)
+
+    // A blank query gives the order of ties.
+    by_description = index.find("").filter(id => {
+      text_search.fold(query).words().all(word => text_search.contains(items[id].description, word))
+        and not by_tag.has(id)
+    })
+
+    expect index.find(query)
+      == by_tag + by_description.sorted_by(id => model_rank(items[id].description, query))
+  }
+}
