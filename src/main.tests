@@ -214,6 +214,12 @@ test "Ctrl-Q prints no kept draft, even after a question that was declined" {
     == []
 }
 
+test "Ctrl-Q quits at the question, or after a no, and a y that follows prints nothing" {
+  keep = each("", "p101a\r{ctrl_k}")
+  question = each(ctrl_p, "{ctrl_p}n")
+  expect pages_after(["{keep}e120\r", question, ctrl_q, "y", "\x03"]) == []
+}
+
 test "with nothing kept, there's just the one draft" {
   pages = pages_after(["e120{ctrl_k}", "\x1b", "p101a\r{ctrl_k}{ctrl_k}{ctrl_p}y"])
   expect pages == [alone("P-101A")]
