@@ -255,6 +255,9 @@ fn print_dialog(edit app: App, title: Str) {
     }
 
     if ui.is_pressed(:escape, help: "cancel") { app.printing = :not_asked }
+
+    // While a dialog is open, the screen's own shortcuts don't count.
+    if ui.is_pressed(:char('q'), mods: :ctrl) { ui.quit() }
     ui.key_help()
   })
 }

@@ -46,9 +46,10 @@ pump, cooler = Path("draft.txt").read_text().split("\f")
 assert "\nPrinted with: E-120\n" in pump and "Don't open" not in pump, pump
 assert cooler.count("\nDon't open V-122 while P-101B is isolated.\n") == 1, cooler
 
-# Ctrl-Q prints no kept draft.
-assert run(steps + [(CTRL_Q, "")]) == 0
-assert Path("draft.txt").read_text() == ""
+# Ctrl-Q prints no kept draft, even at the question or after a no.
+for question in [[], [(CTRL_P, "Print 2 drafts?")], [(CTRL_P + "n", "nothing is printed")]]:
+    assert run(steps + question + [(CTRL_Q, "")]) == 0
+    assert Path("draft.txt").read_text() == ""
 
 # With no boundary, nothing is printed.
 assert run([("r130\r", "NO BOUNDARY"), (CTRL_P, "no draft"), ("y" + CTRL_Q, "")]) == 0
