@@ -80,7 +80,8 @@
 - Text that's pasted on an item's screen is searched for whole, even if it begins with a space or a
   `/`. Its line breaks aren't taken for Enter.
 - On an item's screen, Page Down selects the last row in view and takes it to the top, and Page Up selects
-  the first and takes it to the bottom. With one row in view, or none, they move by a row.
+  the first and takes it to the bottom. With one row in view, or none, they move by a row. A row that's
+  taller than the list is shown only in part, as it is with the arrows.
 - There's room for the selected row if its first line is in view, with the whole of its tag. The
   summary, the route, a notice and the help line all get their room first. With no room, Ctrl-T
   does nothing. That goes for the search too, though it doesn't say that it's too small.
