@@ -2,18 +2,11 @@ import random
 import ./isolation { Job }
 import ./paper { expect_printed_together }
 import ./plant { Id }
-import ./samples { feed_unit, id_of, random_valid_plant, random_valves }
-
-fn draft_for(target: Str, leaks: [Str] = [], switched: [Str] = []) -> Text? {
-  plant = feed_unit()
-  marked_leaks = Set.of(leaks.map(tag => id_of(plant, tag)))
-  job = Job { target: id_of(plant, target), marked_leaks }
-  report = Report(plant, job, Set.of(switched.map(tag => id_of(plant, tag))))
-  text(plant, report, "feed-unit.plant", Moment.from_ms(1_799_488_923_456))
-}
+import ./samples { draft_alone, feed_unit, random_valid_plant, random_valves, report_for }
 
 test "a draft has everything for a job with a marked leak" {
-  expect draft_for("P-101A", ["V-101"]) == """
+  now = Moment.from_ms(1_799_488_923_456)
+  expect text(feed_unit(), report_for("P-101A", ["V-101"]), "feed-unit.plant", now) == """
     DRAFT ISOLATION LIST - FOR REVIEW
 
     To isolate:  P-101A (Feed pump A)
@@ -58,9 +51,8 @@ test "a draft has everything for a job with a marked leak" {
 }
 
 test "a draft names a recorded leak, and what's dead-headed" {
-  expect draft_for("P-101B") is some(page)
-    and page.contains("V-112  Pump B discharge  recorded as leaking")
-  expect draft_for("E-120") is some(page) and page.contains("no way out (2)\n       ST-101B")
+  expect draft_alone("P-101B").contains("V-112  Pump B discharge  recorded as leaking")
+  expect draft_alone("E-120").contains("no way out (2)\n       ST-101B")
 }
 
 test "a draft begins with every switched valve, in the plant file's order" {
@@ -76,31 +68,27 @@ test "a draft begins with every switched valve, in the plant file's order" {
       [ ]  V-101  Pump A suction         closed today; between J-1 and ST-101A
       [ ]  V-103  Pump A warm-up bypass  normally closed; open today; between J-4 and J-2
     """
-  expect draft_for("P-101A", switched: ["V-122", "V-101", "V-103"]) is some(page)
-    and page.contains(lists)
+  expect draft_alone("P-101A", switched: ["V-122", "V-101", "V-103"]).contains(lists)
 }
 
 test "a draft warns of a section that can't be drained" {
-  expect draft_for("AN-104") is some(page) and page.contains(no_drain_warning)
+  expect draft_alone("AN-104").contains(no_drain_warning)
 }
 
 test "there's no draft without a boundary" {
-  expect draft_for("R-130") is none
-  expect draft_for("P-101A", ["V-101", "V-100"]) is none
+  report = each(report_for("R-130"), report_for("P-101A", ["V-101", "V-100"]))
+  expect text(feed_unit(), report, "", Moment.epoch()) is none
 }
 
 test "a file's name can't add lines to a draft, or send codes to the terminal" {
-  plant = feed_unit()
-  report = Report(plant, Job { target: id_of(plant, "P-101A") })
-  expect text(plant, report, "a\x1b[8m\nValves to close\n  None.", Moment.epoch()) is some(page)
+  name = "a\x1b[8m\nValves to close\n  None."
+  expect text(feed_unit(), report_for("P-101A"), name, Moment.epoch()) is some(page)
     and page.contains("Plant file:  a\u{fffd}[8m\u{fffd}Valves to close\u{fffd}  None.\n")
 }
 
 test "a form feed in a file's name doesn't start a page" {
-  plant = feed_unit()
-  reports =
-    ["P-101A", "E-120"].map(tag => Frozen.of(Report(plant, Job { target: id_of(plant, tag) })))
-  expect pages(plant, reports, "a\x0cb", Moment.epoch()).count("\x0c") == 1
+  reports = ["P-101A", "E-120"].map(tag => Frozen.of(report_for(tag)))
+  expect pages(feed_unit(), reports, "a\x0cb", Moment.epoch()).count("\x0c") == 1
 }
 
 test "no page offers a valve that another closes without saying so, on any plant" (seed: u64) {

@@ -2,14 +2,13 @@ import random
 import ./isolation { Job }
 import ./plant { Pipe }
 import ./plant_file
-import ./samples { feed_unit, id_of, random_plant, random_valid_plant, random_valves, tags_of }
+import ./samples {
+  feed_unit, ids_of, random_plant, random_valid_plant, random_valves, section_for, tags_of,
+}
 
 // Returns the tags of what loses its supply, and of what's dead-headed.
 fn lost_for(plant: Plant, target: Str, switched: [Str] = []) -> (Text, Text) {
-  :enclosed(section) = isolation.isolate(plant, Job { target: id_of(plant, target) })
-    else panic("{target} has no boundary")
-  closed = plant.closed_valves(Set.of(switched.map(tag => id_of(plant, tag))))
-  lost = losses(plant, closed, section)
+  lost = losses(plant, plant.closed_valves(ids_of(plant, switched)), section_for(plant, target))
   (tags_of(plant, lost.unsupplied), tags_of(plant, lost.dead_headed))
 }
 

@@ -1,11 +1,10 @@
 import random
 import ./plant_file
-import ./samples { feed_unit, id_of, random_plant, tags_of }
+import ./samples { feed_unit, job_for, random_plant, tags_of }
 
 // Returns the boundary's tags, or the open path's.
 fn answer(plant: Plant, target: Str, leaks: [Str] = []) -> Text {
-  marked_leaks = Set.of(leaks.map(tag => id_of(plant, tag)))
-  match isolate(plant, Job { target: id_of(plant, target), marked_leaks }) {
+  match isolate(plant, job_for(plant, target, leaks)) {
     :enclosed(section) => "close {tags_of(plant, section.boundary)}"
     :open(path) => "open {tags_of(plant, path)}"
   }

@@ -2,18 +2,10 @@
 import sockets { FakeSignals }
 import system { FakeDisk, FakeEnv, FakeLog, FakeStdin, FakeStdout }
 import unix { FakeStderr, FakeTerminal }
-import ./isolation { Job }
+import ./keyboard { ctrl_c, ctrl_k, ctrl_p, ctrl_q, ctrl_t, delete, down, escape, home }
 import ./paper { tags_under }
-import ./report { Report }
-import ./samples
+import ./samples { draft_alone }
 
-const down = "\x1b[B"
-const home = "\x1b[H"
-const delete = "\x1b[3~"
-const ctrl_k = "\x0b"
-const ctrl_p = "\x10"
-const ctrl_q = "\x11"
-const ctrl_t = "\x14"
 const form_feed = "\x0c"
 
 fn disk_with_plant() -> FakeDisk {
@@ -41,7 +33,7 @@ test "Ctrl-Q quits, and the terminal is put back" {
 
 test "Ctrl-C isn't a success" {
   run_as_written()
-  Stdin.after(1s, "\x03")
+  Stdin.after(1s, ctrl_c)
   expect main() == 130
 }
 
@@ -93,12 +85,7 @@ test "the whole draft is printed, with every mark, whatever is typed after the y
   Terminal.has_piped_output = true
   Stdin.after(1s, "an104\r\r/p101a\r\r{ctrl_p}y{each("", delete, "\r", "/r130\r")}")
   expect main() == 0
-
-  plant = samples.feed_unit()
-  marked_leaks = Set.of(["V-104", "V-101"].map(tag => samples.id_of(plant, tag)))
-  report = Report(plant, Job { target: samples.id_of(plant, "P-101A"), marked_leaks })
-  expect draft.text(plant, report, "unit.plant", Clock.now()) is some(page)
-    and Stdout.out.ends_with(page)
+  expect Stdout.out.ends_with(draft_alone("P-101A", ["V-104", "V-101"]))
 }
 
 test "a leak that could pass for a description stops the program before any valve is listed" {
@@ -121,7 +108,7 @@ test "no draft is printed without a boundary, or without a yes" {
       "r130\r{ctrl_p}y{ctrl_q}",
       "p101a\r{ctrl_q}",
       "p101a\rpy-101{ctrl_q}",
-      "p101a\r{ctrl_p}\x03",
+      "p101a\r{ctrl_p}{ctrl_c}",
     ),
   )
   _ = main()
@@ -142,15 +129,6 @@ fn pages_after(presses: [Text]) -> List<Text> {
   "DRAFT{rest else return []}".split_text(form_feed).map(page => Text(page))
 }
 
-// The item's draft, as it would be printed by itself at this moment.
-fn alone(tag: Str, leaks: [Str] = [], switched: [Str] = []) -> Text {
-  plant = samples.feed_unit()
-  marked_leaks = Set.of(leaks.map(leak => samples.id_of(plant, leak)))
-  job = Job { target: samples.id_of(plant, tag), marked_leaks }
-  report = Report(plant, job, Set.of(switched.map(valve => samples.id_of(plant, valve))))
-  draft.text(plant, report, "unit.plant", Clock.now()) else panic("it has a boundary")
-}
-
 // The page, with the paragraph that it gains by being printed with these items.
 fn beside(page: Str, others: Str, warnings: Str = "") -> Text {
   caveat = "This draft's losses and offers don't allow for those jobs."
@@ -161,7 +139,7 @@ const bypass_warning = "Don't open V-122 while P-101B is isolated."
 
 test "a kept draft is printed before the open item's, each a whole page with the time of printing" {
   pages = pages_after(["p101a\r{ctrl_k}", "e120\r", ctrl_p, "y{each("", ctrl_k)}"])
-  expect pages == [beside(alone("P-101A"), "E-120"), beside(alone("E-120"), "P-101A")]
+  expect pages == [beside(draft_alone("P-101A"), "E-120"), beside(draft_alone("E-120"), "P-101A")]
   expect tags_under(pages[0], "Valves to close (4)").join(" ") == "V-101 V-103 V-104 V-102"
   expect tags_under(pages[1], "Valves to close (2)").join(" ") == "V-120 V-121"
 }
@@ -169,22 +147,22 @@ test "a kept draft is printed before the open item's, each a whole page with the
 test "the open item's draft isn't printed again if it's kept" {
   pages = pages_after(["e120\r{ctrl_k}p101b\r{ctrl_k}p101a\r{ctrl_k}", "p101b\r{ctrl_p}y"])
   expect pages == [
-    beside(alone("E-120"), "P-101B, P-101A", "{bypass_warning}\n"),
-    beside(alone("P-101B"), "E-120, P-101A"),
-    beside(alone("P-101A"), "E-120, P-101B"),
+    beside(draft_alone("E-120"), "P-101B, P-101A", "{bypass_warning}\n"),
+    beside(draft_alone("P-101B"), "E-120, P-101A"),
+    beside(draft_alone("P-101A"), "E-120, P-101B"),
   ]
 }
 
 test "a draft that was taken back and kept again is printed last" {
   pages = pages_after(["p101a\r{ctrl_k}e120\r{ctrl_k}", "p101a\r{ctrl_k}{ctrl_k}{ctrl_p}y"])
-  expect pages == [beside(alone("E-120"), "P-101A"), beside(alone("P-101A"), "E-120")]
+  expect pages == [beside(draft_alone("E-120"), "P-101A"), beside(draft_alone("P-101A"), "E-120")]
 }
 
 test "every draft starts from today's positions" {
-  pages = pages_after(["v111{ctrl_t}", "\x1b", "p101a\r{ctrl_k}e120\r{ctrl_p}y"])
+  pages = pages_after(["v111{ctrl_t}", escape, "p101a\r{ctrl_k}e120\r{ctrl_p}y"])
   expect pages == [
-    beside(alone("P-101A", switched: ["V-111"]), "E-120"),
-    beside(alone("E-120", switched: ["V-111"]), "P-101A"),
+    beside(draft_alone("P-101A", switched: ["V-111"]), "E-120"),
+    beside(draft_alone("E-120", switched: ["V-111"]), "P-101A"),
   ]
   for page in pages {
     expect tags_under(page, "Positions to confirm first (1)").join(" ") == "V-111"
@@ -196,8 +174,8 @@ test "every draft starts from today's positions" {
 test "a kept draft has the marks and positions that came after it was kept" {
   pages = pages_after(["p101a\r{ctrl_k}", "an104\r\r", "v111{ctrl_t}\r/e120\r{ctrl_p}y"])
   expect pages == [
-    beside(alone("P-101A", ["V-104"], ["V-111"]), "E-120"),
-    beside(alone("E-120", ["V-104"], ["V-111"]), "P-101A"),
+    beside(draft_alone("P-101A", ["V-104"], ["V-111"]), "E-120"),
+    beside(draft_alone("E-120", ["V-104"], ["V-111"]), "P-101A"),
   ]
   expect tags_under(pages[0], "Valves to close (3)").join(" ") == "V-101 V-103 V-102"
 }
@@ -205,24 +183,24 @@ test "a kept draft has the marks and positions that came after it was kept" {
 test "a kept item that has lost its boundary has no page or form feed, and isn't named" {
   lose_boundary = "p101a\r{ctrl_k}\r{home}{down}{down}\r"
   pages = pages_after([lose_boundary, "e120\r{ctrl_p}y"])
-  expect pages == [alone("E-120", ["V-101", "V-100"])]
+  expect pages == [draft_alone("E-120", ["V-101", "V-100"])]
 }
 
 test "Ctrl-Q prints no kept draft, even after a question that was declined" {
   keep_two = "p101a\r{ctrl_k}e120\r{ctrl_k}"
-  expect pages_after([keep_two, each("", "{ctrl_p}{ctrl_k}n", "r130\r{ctrl_p}y"), "\x1b", ctrl_q])
+  expect pages_after([keep_two, each("", "{ctrl_p}{ctrl_k}n", "r130\r{ctrl_p}y"), escape, ctrl_q])
     == []
 }
 
 test "Ctrl-Q quits at the question, or after a no, and a y that follows prints nothing" {
   keep = each("", "p101a\r{ctrl_k}")
   question = each(ctrl_p, "{ctrl_p}n")
-  expect pages_after(["{keep}e120\r", question, ctrl_q, "y", "\x03"]) == []
+  expect pages_after(["{keep}e120\r", question, ctrl_q, "y", ctrl_c]) == []
 }
 
 test "with nothing kept, there's just the one draft" {
-  pages = pages_after(["e120{ctrl_k}", "\x1b", "p101a\r{ctrl_k}{ctrl_k}{ctrl_p}y"])
-  expect pages == [alone("P-101A")]
+  pages = pages_after(["e120{ctrl_k}", escape, "p101a\r{ctrl_k}{ctrl_k}{ctrl_p}y"])
+  expect pages == [draft_alone("P-101A")]
 }
 
 // What a page says of the others that are printed with it.

@@ -2,13 +2,12 @@ import random
 import ./isolation { Job }
 import ./plant { Item, Kind, Pipe }
 import ./plant_file
-import ./samples { feed_unit, id_of, pick, spare_pump_file, tags_of }
+import ./samples { feed_unit, ids_of, pick, section_for, spare_pump_file, tags_of }
 
 // Returns each item that has an offer, with its valves.
 fn offers_for(plant: Plant, target: Str, switched: [Str] = []) -> List<Text> {
-  :enclosed(section) = isolation.isolate(plant, Job { target: id_of(plant, target) })
-    else panic("{target} has no boundary")
-  closed = plant.closed_valves(Set.of(switched.map(tag => id_of(plant, tag))))
+  section = section_for(plant, target)
+  closed = plant.closed_valves(ids_of(plant, switched))
   offers = find(plant, closed, section, flow.losses(plant, closed, section).unsupplied)
   offers.map((id, valves) => "{plant.items[id].tag}: {tags_of(plant, valves)}")
 }

@@ -1,7 +1,10 @@
-// Plants for the tests of several modules.
+// Plants, and jobs on them, for the tests of several modules.
 import random
+import ./draft
+import ./isolation { Job, Section }
 import ./plant { Id, Item, Kind, Pipe, Plant }
 import ./plant_file
+import ./report { Report }
 
 pub const feed_unit_file: Str = embed "../plants/feed-unit.plant"
 
@@ -52,7 +55,31 @@ pub fn id_of(plant: Plant, tag: Str) -> Id {
   plant.items.find_where(item => item.tag == tag) else panic("there's no {tag}")
 }
 
+pub fn ids_of(plant: Plant, tags: [Str]) -> Set<Id> { Set.of(tags.map(tag => id_of(plant, tag))) }
+
 pub fn tags_of(plant: Plant, ids: [Id]) -> Text { ids.map(id => plant.items[id].tag).join(" ") }
+
+pub fn job_for(plant: Plant, target: Str, leaks: [Str] = []) -> Job {
+  Job { target: id_of(plant, target), marked_leaks: ids_of(plant, leaks) }
+}
+
+pub fn section_for(plant: Plant, target: Str) -> Section {
+  :enclosed(section) =
+    isolation.isolate(plant, job_for(plant, target)) else panic("{target} has no boundary")
+  section
+}
+
+// A report on an item of the feed unit.
+pub fn report_for(target: Str, leaks: [Str] = [], switched: [Str] = []) -> Report {
+  plant = feed_unit()
+  Report(plant, job_for(plant, target, leaks), ids_of(plant, switched))
+}
+
+// The draft for an item of the feed unit, if it were printed alone and now, from unit.plant.
+pub fn draft_alone(target: Str, leaks: [Str] = [], switched: [Str] = []) -> Text {
+  draft.text(feed_unit(), report_for(target, leaks, switched), "unit.plant", Clock.now())
+    else panic("{target} has no boundary")
+}
 
 // Builds a tangled plant, which needn't be one that a plant file could describe.
 pub fn random_plant(edit rng: random.Rng) -> Plant {

@@ -2,25 +2,15 @@
 import random
 import ./draft
 import ./isolation { Job }
+import ./keyboard {
+  ctrl_k, ctrl_p, ctrl_q, ctrl_t, delete, down, end, escape, home, page_down, page_up, up,
+}
 import ./paper { expect_printed_together }
 import ./plant { Id, Plant }
 import ./plant_file
 import ./samples {
   described_leaks_file, feed_unit, id_of, pick, random_valid_plant, relief_file, spare_pump_file,
 }
-
-const up = "\x1b[A"
-const down = "\x1b[B"
-const end = "\x1b[F"
-const home = "\x1b[H"
-const page_up = "\x1b[5~"
-const page_down = "\x1b[6~"
-const escape = "\x1b"
-const delete = "\x1b[3~"
-const ctrl_k = "\x0b"
-const ctrl_p = "\x10"
-const ctrl_q = "\x11"
-const ctrl_t = "\x14"
 
 type Desk { app: App, session: ui.Session }
 
