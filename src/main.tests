@@ -3,7 +3,7 @@ import sockets { FakeSignals }
 import system { FakeDisk, FakeEnv, FakeLog, FakeStdin, FakeStdout }
 import unix { FakeStderr, FakeTerminal }
 import ./keyboard { ctrl_c, ctrl_k, ctrl_p, ctrl_q, ctrl_t, delete, down, escape, home }
-import ./paper { tags_under }
+import ./paper { beside, lines_on_others, tags_under }
 import ./samples { draft_alone }
 
 const form_feed = "\x0c"
@@ -129,12 +129,6 @@ fn pages_after(presses: [Text]) -> List<Text> {
   "DRAFT{rest else return []}".split_text(form_feed).map(page => Text(page))
 }
 
-// The page, with the paragraph that it gains by being printed with these items.
-fn beside(page: Str, others: Str, warnings: Str = "") -> Text {
-  caveat = "This draft's losses and offers don't allow for those jobs."
-  page.replace("to work.\n\n", "to work.\n\nPrinted with: {others}\n{caveat}\n{warnings}\n")
-}
-
 const bypass_warning = "Don't open V-122 while P-101B is isolated."
 
 test "a kept draft is printed before the open item's, each a whole page with the time of printing" {
@@ -147,7 +141,7 @@ test "a kept draft is printed before the open item's, each a whole page with the
 test "the open item's draft isn't printed again if it's kept" {
   pages = pages_after(["e120\r{ctrl_k}p101b\r{ctrl_k}p101a\r{ctrl_k}", "p101b\r{ctrl_p}y"])
   expect pages == [
-    beside(draft_alone("E-120"), "P-101B, P-101A", "{bypass_warning}\n"),
+    beside(draft_alone("E-120"), "P-101B, P-101A", [bypass_warning]),
     beside(draft_alone("P-101B"), "E-120, P-101A"),
     beside(draft_alone("P-101A"), "E-120, P-101B"),
   ]
@@ -201,12 +195,6 @@ test "Ctrl-Q quits at the question, or after a no, and a y that follows prints n
 test "with nothing kept, there's just the one draft" {
   pages = pages_after(["e120{ctrl_k}", escape, "p101a\r{ctrl_k}{ctrl_k}{ctrl_p}y"])
   expect pages == [draft_alone("P-101A")]
-}
-
-// What a page says of the others that are printed with it.
-fn lines_on_others(page: Str) -> List<Text> {
-  lines = page.lines().map(line => Text(line))
-  lines.filter(line => line.starts_with("Printed with") or line.starts_with("Don't open"))
 }
 
 test "each page names the others, and warns once of an offered valve that one of them closes" {

@@ -5,7 +5,7 @@ import ./isolation { Job }
 import ./keyboard {
   ctrl_k, ctrl_p, ctrl_q, ctrl_t, delete, down, end, escape, home, page_down, page_up, up,
 }
-import ./paper { expect_printed_together }
+import ./paper { expect_printed_together, rows_in_draft, ticked }
 import ./plant { Id, Plant }
 import ./plant_file
 import ./samples {
@@ -303,43 +303,6 @@ test "with no boundary, Ctrl-P says why it doesn't print" {
   expect desk.press("r130\r{ctrl_p}").text().contains("no draft can be printed")
   _ = desk.press("y")
   expect desk.app.printing is :not_asked and not desk.session.has_quit()
-}
-
-// The tags that have a box to tick in the draft.
-fn ticked(page: Str) -> Text {
-  page.lines()
-    .filter(line => line.starts_with("  [ ]"))
-    .map(line => Text(line[7..].cut(' ').0))
-    .join(" ")
-}
-
-// The label that the screen gives to what's under each of the draft's headings.
-table label_under(heading: Str) -> Str {
-  "Positions to confirm first"              => "TODAY"
-  "Valves to close"                         => "CLOSE"
-  "Leaking valves inside the boundary"      => "LEAKING"
-  "Drains inside the boundary"              => "DRAIN"
-  "Also inside the boundary"                => "INSIDE"
-  "Would lose its supply"                   => "NO SUPPLY"
-  "Would still be fed, but with no way out" => "NO WAY OUT"
-  "Could be opened to keep a supply"        => "COULD OPEN"
-  else                                      => "(not a heading)"
-}
-
-// Each item's line in the draft, as the screen should show it. This checks the headings' counts.
-fn rows_in_draft(page: Str) -> List<Text> {
-  var rows = List<Text>()
-  for paragraph in page.split_text("\n\n") {
-    lines = paragraph.lines()
-    entries = lines.filter(line => line.starts_with("  [ ]") or line.starts_with("     "))
-    if entries.is_empty() { continue }
-
-    expect lines[0].ends_with(" ({entries.size})")
-    label = label_under(lines[0].trim_suffix(" ({entries.size})"))
-    for entry in entries { rows.push("{label} {entry[5..].words().list().join(" ")}") }
-  }
-
-  rows
 }
 
 // The rows of the list, without the verdict above them or the route and the notice below.
