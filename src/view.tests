@@ -1,4 +1,3 @@
-// A Session runs the view with no terminal.
 import random
 import ./draft
 import ./isolation { Job }
@@ -7,38 +6,13 @@ import ./keyboard {
 }
 import ./paper { expect_printed_together, rows_in_draft, ticked }
 import ./plant { Id, Plant }
-import ./plant_file
 import ./samples {
   described_leaks_file, feed_unit, id_of, pick, random_valid_plant, relief_file, spare_pump_file,
 }
-
-type Desk { app: App, session: ui.Session }
-
-fn Desk.new(size: (Int, Int) = (80, 24)) -> Desk {
-  Desk { app: App(feed_unit()), session: ui.Session.new(size) }
-}
-
-// Types the keys, and returns the screen.
-fn Desk.press(edit self, keys: Str) -> tui.Frame {
-  @session.send_keys(keys)
-  @session.render((edit provider) => with ui.View = edit provider { show(edit @app) })
-}
-
-// The words of the highlighted row.
-fn selection(frame: tui.Frame) -> Text { ui.highlighted_text(frame).words().list().join(" ") }
-
-// The words of each row of text inside the panel.
-fn rows_of(frame: tui.Frame) -> List<Text> {
-  inner = frame.text().lines().filter(line => line.starts_with("│") and not line.contains("──"))
-  inner
-    .map(line => line.replace("│", "").words().list().join(" "))
-    .filter(row => not row.is_empty())
-}
-
-// The tags of the rows that have this label.
-fn listed(frame: tui.Frame, label: Str) -> Text {
-  rows = rows_of(frame).filter(row => row.starts_with("{label} "))
-  rows.map(row => Text(row[label.size + 1..].cut(' ').0)).join(" ")
+import ./view_tests/desk { Desk, desk_for, rows_due, ways_to_an_item }
+import ./view_tests/screen {
+  RowStart, help_of, highlighted_item, kept_lines, listed, one_warning, question_on, rows_of,
+  rows_on_screen, says_too_small, selection, start_of, starts_on_screen,
 }
 
 test "typing narrows the list, and the arrows choose from it" {
@@ -167,19 +141,11 @@ test "a word that's typed on an item's screen neither quits nor prints" {
   expect desk.app.printing is :not_asked and not desk.session.has_quit()
 }
 
-// These leave an item open: plain, with a mark selected, with no boundary, and with both.
-const ways_to_an_item: List<Text> = [
-  "p101a\r",
-  "p101a\r\r",
-  "r130\r",
-  "p101a\r\r{home}{down}{down}\r",
-]
-
 // The event has to do just what it does after a slash, and leave the marks as they were.
 fn expect_search(way: Str, event: tui.Event) {
   var desk = Desk(), after_slash = Desk()
   _ = desk.press(way)
-  marked_leaks = copy (desk.app.report else panic("an item is open")).job.marked_leaks
+  marked_leaks = copy desk.report().job.marked_leaks
   _ = after_slash.press("{way}/")
   desk.session.send_event(event)
   after_slash.session.send_event(event)
@@ -219,9 +185,6 @@ test "a search that repeats the last one starts at its best match" {
   var desk = Desk()
   expect selection(desk.press("p{down}\rp")) == "P-101A equipment Feed pump A"
 }
-
-// It takes two lines at 80 columns.
-fn help_of(frame: tui.Frame) -> Text { frame.text().lines().last_items(2).join("  ") }
 
 test "the help line gives the keys that work" {
   var desk = Desk()
@@ -305,20 +268,6 @@ test "with no boundary, Ctrl-P says why it doesn't print" {
   expect desk.app.printing is :not_asked and not desk.session.has_quit()
 }
 
-// The rows of the list, without the verdict above them or the route and the notice below.
-fn rows_on_screen(frame: tui.Frame) -> List<Text> {
-  rows_of(frame).filter(row => Role.all.any(role => row.starts_with("{role.label} ")))
-}
-
-fn rows_due(plant: Plant, report: Report) -> List<Text> {
-  report.rows.map(row => {
-    item = plant.items[row.item]
-    "{row.role.label} {item.tag} {item.description} {report.note(plant, row)}".words()
-      .list()
-      .join(" ")
-  })
-}
-
 fn verdict_for(rows: [Text]) -> Text {
   valves = rows.count(row => row.starts_with("CLOSE ")).with_noun("valve", "valves")
   drains = rows.count(row => row.starts_with("DRAIN ")).with_noun("drain", "drains")
@@ -331,26 +280,17 @@ fn verdict_for(rows: [Text]) -> Text {
   "Enclosed by {valves}, with {drains} inside. {losses} flow."
 }
 
-// The item whose row is highlighted.
-fn highlighted_item(plant: Plant, frame: tui.Frame) -> Id? {
-  row = selection(frame)
-  role = try Role.all.first_where(each => row.starts_with("{each.label} "))
-  id_of(plant, row[role.label.size + 1..].cut(' ').0)
-}
-
-const one_warning = "1 valve to close has a description that mentions a leak."
-
 // Each valve to close whose description has the letters is warned of in its row, and counted
 // above the list. Nothing else is.
 fn expect_warnings(plant: Plant, frame: tui.Frame, page: Str) {
   var due = 0
   for row in rows_on_screen(frame) {
     var is_due = false
-    if row.strip_prefix("CLOSE ") is some(rest) {
-      item = plant.items[id_of(plant, rest.cut(' ').0)]
+    if start_of(row) is some(start) and start.label == "CLOSE" {
+      item = plant.items[id_of(plant, start.tag)]
       is_due = item.description.upper_ascii().contains("LEAK")
       if is_due {
-        expect rest.starts_with("{item.tag} {item.description} description mentions a leak")
+        expect row.starts_with("CLOSE {item.tag} {item.description} description mentions a leak")
       }
     }
 
@@ -379,24 +319,18 @@ fn count_of(switched: Set<Id>) -> List<Text> {
   }
 }
 
-// A row's label and tag.
-fn start_of(row: Str) -> (Text, Text) {
-  role = Role.all.first_where(each => row.starts_with("{each.label} ")) else panic("it's a row")
-  (role.label, row[role.label.size + 1..].cut(' ').0)
-}
-
 // After a switch, the same row is selected, or else the valve's first row, or else the top row.
 fn expect_same_row(before: Str, frame: tui.Frame) {
-  was = start_of(before)
-  rows = rows_on_screen(frame).map(row => start_of(row))
-  due = rows.find(was) else rows.find_where(row => row.1 == was.1) else 0
+  was = start_of(before) else panic("a row was selected")
+  rows = starts_on_screen(frame)
+  due = rows.find(was) else rows.find_where(row => row.tag == was.tag) else 0
   expect start_of(selection(frame)) == rows[due]
 }
 
 // After each press, the screen and the draft have to match each other, and a new report for the
 // marks and positions that an operator who watched the screen would have made.
 fn expect_agreement(plant: Plant, presses: [Text]) {
-  var desk = Desk { app: App(plant), session: ui.Session.new((140, 50)) }
+  var desk = Desk((140, 50), plant)
   var frame = desk.press(""), marked_leaks = Set<Id>(), switched = Set<Id>()
   for keys in presses {
     before = selection(frame)
@@ -499,7 +433,7 @@ test "it does so for each item of the sample, with and without a leak" {
 test "on a short screen, the arrows reach every row" {
   var desk = Desk((110, 12))
   var seen: List<Text> = [selection(desk.press("p101a\r\r{home}"))]
-  report = desk.app.report else panic("the pump is open")
+  report = desk.report()
   for _ in 1..report.rows.size { seen.push(selection(desk.press(down))) }
   expect seen.size == 16 and seen == rows_due(desk.app.plant, report)
 }
@@ -513,7 +447,7 @@ test "a sound valve that's inside is shown as a trap for pressure, and not as on
     valve RECYCLE
     pipe S -> IN -> J -> P -> RECYCLE -> J
     """
-  var desk = Desk { app: App(plant_file.parse(file)), session: ui.Session.new((80, 24)) }
+  var desk = desk_for(file, (80, 24))
   expect rows_on_screen(desk.press("p\r"))
     == ["CLOSE IN between S and J", "INSIDE RECYCLE can trap pressure if closed"]
 }
@@ -529,7 +463,7 @@ test "the route to the selected row is shown" {
 test "a long route is shown by its ends" {
   var file = "source S\nvalve V\nequipment E0\npipe S -> V -> E0\n"
   for n in 1..20 { file.add("equipment E{n}\npipe E{n - 1} -> E{n}\n") }
-  var desk = Desk { app: App(plant_file.parse(file)), session: ui.Session.new((100, 24)) }
+  var desk = desk_for(file, (100, 24))
   expect rows_of(desk.press("e19\r")).last()
     == "Route: E19 ─ E18 ─ E17 ─ E16 ─ E15 ─ E14 ─ (9 more) ─ E4 ─ E3 ─ E2 ─ E1 ─ E0 ─ V"
 }
@@ -541,7 +475,7 @@ test "a long description wraps, so that its last words aren't lost" {
     equipment P
     pipe S -> V -> P
     """
-  var desk = Desk { app: App(plant_file.parse(file)), session: ui.Session.new((80, 24)) }
+  var desk = desk_for(file, (80, 24))
   expect desk.press("p\r").text().contains("ladder")
 }
 
@@ -559,20 +493,11 @@ test "a row keeps its words whole at any width that has room beside its tag" {
     equipment P
     pipe S -> {tag} -> P
     """
-  var desk = Desk { app: App(plant_file.parse(file)), session: ui.Session.new((width, 24)) }
+  var desk = desk_for(file, (width, 24))
   words = selection(desk.press("p\r")).words().map(word => Text(word))
   for word in ["CLOSE", tag[..], "Suction", "platform,", "ladder", "normally", "between", "P"] {
     expect words.has(word)
   }
-}
-
-fn desk_for(file: Str, size: (Int, Int) = (130, 24)) -> Desk {
-  Desk { app: App(plant_file.parse(file)), session: ui.Session.new(size) }
-}
-
-fn Desk.draft(self) -> Text {
-  report = @app.report else panic("an item is open")
-  draft.text(@app.plant, report, "", Moment.epoch()) else panic("it has a boundary")
 }
 
 test "a valve to close that's described as leaking is warned of, and still counts" {
@@ -617,16 +542,6 @@ test "the warning stays in view when its valve has scrolled off the screen" {
   var desk = desk_for(described_leaks_file, (80, 11))
   frame = desk.press("p-1\r{end}")
   expect listed(frame, "CLOSE") == "" and rows_of(frame)[1] == one_warning
-}
-
-// Changes the terminal's (columns, rows), and returns the screen.
-fn Desk.resize(edit self, size: (Int, Int)) -> tui.Frame {
-  @session.resize(size)
-  @press("")
-}
-
-fn says_too_small(frame: tui.Frame) -> Bool {
-  frame.text().words().list().join(" ").contains("The terminal is too small")
 }
 
 test "on a terminal with no room for a row, Enter doesn't mark a valve" {
@@ -674,7 +589,7 @@ test "it does so on any plant, as keys are pressed and the terminal is resized" 
   set_time_limit(120s)
   var rng = random.new(seed)
   plant = random_valid_plant(edit rng)
-  var desk = Desk { app: App(plant), session: ui.Session.new((80, 24)) }
+  var desk = Desk((80, 24), plant)
   _ = desk.press("{pick(edit rng, plant.items).tag}\r")
   for _ in 0..10 {
     if rng.below(3) == 0 { _ = desk.resize((12 + rng.below(70), 3 + rng.below(16))) }
@@ -946,15 +861,6 @@ test "a note has its valves in the order of flow, and their rows are in the file
   ]
 }
 
-// What an item's summary says of kept drafts.
-fn kept_lines(frame: tui.Frame) -> List<Text> {
-  rows = rows_of(frame)
-  titles = rows.find_where(row => row.starts_with("Tag ")) else panic("the list is on show")
-  rows[..titles].filter(row => row.contains("kept"))
-}
-
-fn Desk.kept(self) -> Text { samples.tags_of(@app.plant, @app.kept) }
-
 test "Ctrl-K keeps the draft and says so, and leaves the rows and the selection alone" {
   var desk = Desk()
   before = desk.press("p101a\r{each("", down, end)}")
@@ -1031,19 +937,6 @@ test "if what Ctrl-K says hides the row, the arrows leave the selection where it
   expect selection(desk.resize((80, 24))).starts_with("CLOSE V-121")
 }
 
-// The words in the question's box, with its title and without its help.
-fn question_on(frame: tui.Frame) -> Text {
-  var words = List<Text>()
-  for line in frame.text().lines().filter(line => line.starts_with("│")) {
-    inner = line.replace("╭", "│").replace("╮", "│").split_text("│").list()
-    if inner.size == 5 {
-      words += inner[2].replace("─", "").words().map(word => Text(word))
-    }
-  }
-
-  words.join(" ").trim_suffix(" y print escape cancel")
-}
-
 test "the question says how many drafts will be printed" {
   var desk = Desk()
   expect question_on(desk.press("p101a\r{ctrl_k}e120\r{ctrl_p}"))
@@ -1105,7 +998,7 @@ test "after any keeping, marking and switching, what's printed is what the scree
   var rng = random.new(seed)
   plant = if rng.below(3) == 0 { feed_unit() } else { random_valid_plant(edit rng) }
   items = plant.ids().filter(id => plant.items[id].kind is :equipment | :consumer | :source)
-  var desk = Desk { app: App(plant), session: ui.Session.new((140, 50)) }, kept = List<Id>()
+  var desk = Desk((140, 50), plant), kept = List<Id>()
   _ = desk.press("\r")  // This opens an item, so that the slash starts a search.
   for _ in 0..6 {
     open = pick(edit rng, items)
@@ -1212,10 +1105,10 @@ fn Desk.screens_by(edit self, key: Str) -> List<tui.Frame> {
 }
 
 // The labels and tags of the open item's rows that are on none of these screens.
-fn Desk.rows_missed(self, screens: [tui.Frame]) -> List<(Text, Text)> {
-  seen = screens.flat_map(frame => rows_on_screen(frame).map(row => start_of(row)))
-  report = @app.report else panic("an item is open")
-  rows_due(@app.plant, report).map(row => start_of(row)).filter(row => not seen.has(row))
+fn Desk.rows_missed(self, screens: [tui.Frame]) -> List<RowStart> {
+  seen = screens.flat_map(frame => starts_on_screen(frame))
+  due = rows_due(@app.plant, @report()).map(row => start_of(row) else panic("it's a row"))
+  due.filter(row => not seen.has(row))
 }
 
 test "paging either way shows every valve and consumer, where only some rows wrap" {
@@ -1276,8 +1169,7 @@ fn Desk.whole_rows(self, frame: tui.Frame) -> List<Int> {
     if is_first_line { shown.push(words) } else { shown[shown.size - 1].add(words) }
   }
 
-  report = @app.report else panic("an item is open")
-  due = rows_due(@app.plant, report).map(row => sorted_words(row))
+  due = rows_due(@app.plant, @report()).map(row => sorted_words(row))
   shown.filter_map(row => due.find(sorted_words(row)))
 }
 
@@ -1286,7 +1178,7 @@ test "paging to either end shows the whole of every row on the way, however they
   var rng = random.new(seed)
   var desk = desk_for(random_header_file(edit rng), (70 + rng.below(40), 19 + rng.below(12)))
   _ = desk.press("h0\r{pick(edit rng, ["", down.repeat(9), end, "{end}{up.repeat(9)}"])}")
-  count = desk.app.report?.rows.size else panic("an item is open")
+  count = desk.report().rows.size
   for key in pick(edit rng, [[page_down, page_up], [page_up, page_down]]) {
     start = desk.app.selected_row
     screens = desk.screens_by(key).map(frame => desk.whole_rows(frame))
