@@ -20,7 +20,9 @@ test "a bypass that's normally closed doesn't keep anything fed" {
   expect lost_for(feed_unit(), "E-120") == ("R-130 PH-1", "ST-101B P-101B")
 }
 
-test "one that's open today does" { expect lost_for(feed_unit(), "E-120", ["V-122"]) == ("", "") }
+test "a bypass that's open today keeps the reactor fed" {
+  expect lost_for(feed_unit(), "E-120", ["V-122"]) == ("", "")
+}
 
 test "with the other pump shut in, the reactor loses its feed, and that pump isn't listed" {
   expect lost_for(feed_unit(), "P-101A", ["V-111"]) == ("AN-104 E-120 R-130 PH-1", "")
@@ -129,7 +131,7 @@ test "the two-way pipe that feeds a pump isn't also its way out" {
   expect lost_for(plant, "BOILER") == ("", "P1 P2")
 }
 
-test "nor is it for a pump that only fills a vessel" {
+test "a pump that only fills a vessel has no way out by the two-way pipe that feeds it" {
   plant = plant_file.parse("""
     source TANK
     equipment P
@@ -344,19 +346,19 @@ test "the losses match a plain model, and nothing stops flowing unreported" (see
   expect_model_losses(random_plant(edit rng), Set())
 }
 
-test "they do so too once leaks have pushed the boundary outward" (seed: u64) {
+test "the losses match a plain model once leaks have pushed the boundary outward" (seed: u64) {
   var rng = random.new(seed)
   plant = if rng.below(2) == 0 { random_plant(edit rng) } else { random_valid_plant(edit rng) }
   marked_leaks = plant.ids().filter(id => plant.items[id].kind is :valve and rng.below(4) == 0)
   expect_model_losses(plant, Set.of(marked_leaks))
 }
 
-test "and where many pipes are two-way" (seed: u64) {
+test "the losses match a plain model where many pipes are two-way" (seed: u64) {
   var rng = random.new(seed)
   expect_model_losses(random_mixed_plant(edit rng), Set())
 }
 
-test "and from any positions of the valves" (seed: u64) {
+test "the losses match a plain model from any positions of the valves" (seed: u64) {
   var rng = random.new(seed)
   plant = if rng.below(2) == 0 {
     random_mixed_plant(edit rng)

@@ -18,7 +18,7 @@ test "a marked leak pushes the boundary outward" {
   expect answer(feed_unit(), "P-101A", ["V-101"]) == "close V-103 V-104 V-100 V-111 V-102"
 }
 
-test "so does a leak in the plant file" {
+test "a leak in the plant file pushes the boundary outward" {
   expect answer(feed_unit(), "P-101B") == "close V-111 V-102 V-103 V-120 V-122"
 }
 

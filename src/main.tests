@@ -44,7 +44,7 @@ test "the terminal is put back after SIGTERM" {
   expect Terminal.mode is :normal and Signals.exit_signal == :term
 }
 
-test "it says so if there's no terminal" {
+test "the program says so if there's no terminal" {
   Terminal.attached = false
   expect main() == 1 and Log.lines.any(line => line.contains("can't use the terminal"))
 }
@@ -56,7 +56,7 @@ test "a bad plant file is refused, with each problem's line" {
   expect Stderr.bytes == "unit.plant:2: B isn't declared\nunit.plant:3: C isn't declared\n"
 }
 
-test "it says so if the plant file is missing" {
+test "the program says so if the plant file is missing" {
   run_as_written()
   Fs.files.clear()
   expect main() == 1 and Stderr.bytes == "isolate: unit.plant: no such file or folder\n"

@@ -70,7 +70,7 @@ test "what's written between two descriptions is never taken for a part of one" 
     == ["4: a description can only have a quote in it as an inch mark, after a number"]
 }
 
-test "nor is what follows a quote that could be either an inch mark or the end" {
+test "a state or a pipe is refused after a quote that could be either an inch mark or the end" {
   (line, word) = each(
     (`valve V1 "2" leaking"`, "leaking"),
     (`valve V1 "Line 2" Leaking, 3"`, "leaking"),

@@ -167,7 +167,7 @@ test "on an item's screen, every character but a space or a slash begins a searc
   }
 }
 
-test "so does any pasted text" (choices: List<u8>) {
+test "on an item's screen, any pasted text begins a search" (choices: List<u8>) {
   set_time_limit(120s)
   pieces = ["u", "q", "py", "e120", "/", " ", "\r", "\n", "\t", ctrl_p, ctrl_q, delete, "Ö"]
   text = choices.map(choice => pieces[choice % pieces.size]).join("")
@@ -311,7 +311,7 @@ fn expect_warnings(plant: Plant, frame: tui.Frame, page: Str) {
   }
 }
 
-fn count_of(switched: Set<Id>) -> List<Text> {
+fn switched_lines(switched: Set<Id>) -> List<Text> {
   match switched.size {
     0 => []
     1 => ["Today's positions: 1 switched valve."]
@@ -365,7 +365,7 @@ fn expect_agreement(plant: Plant, presses: [Text]) {
     job = Job { target: report.job.target, marked_leaks }
     expect rows == rows_due(plant, Report(plant, job, switched))
     if is_switch { expect_same_row(before, frame) }
-    expect rows_of(frame).filter(row => row.starts_with("Today's")) == count_of(switched)
+    expect rows_of(frame).filter(row => row.starts_with("Today's")) == switched_lines(switched)
     expect frame.text().lines()[0].contains(title)
     expect (page is none) == frame.text().contains("NO BOUNDARY")
     expect ticked(page else "")
@@ -393,7 +393,7 @@ test "after any keys, the draft says all that the screen says" (choices: List<u8
   expect_agreement(feed_unit(), choices.map(choice => keys[choice % keys.size]))
 }
 
-test "it does so for any plant" (seed: u64) {
+test "after any keys, the draft says all that the screen says, on any plant" (seed: u64) {
   set_time_limit(120s)
   var rng = random.new(seed)
   plant = random_valid_plant(edit rng)
@@ -406,7 +406,9 @@ test "it does so for any plant" (seed: u64) {
   expect_agreement(plant, presses)
 }
 
-test "it does so as valves are switched, on either screen" (seed: u64) {
+test "the draft says all that the screen says, as valves are switched on either screen" (
+  seed: u64,
+) {
   set_time_limit(120s)
   var rng = random.new(seed)
   plant = if rng.below(3) == 0 { feed_unit() } else { random_valid_plant(edit rng) }
@@ -425,7 +427,7 @@ test "it does so as valves are switched, on either screen" (seed: u64) {
   expect_agreement(plant, presses)
 }
 
-test "it does so for each item of the sample, with and without a leak" {
+test "each item of the sample has a draft that agrees with its screen, with and without a leak" {
   plant = feed_unit()
   for item in plant.items { expect_agreement(plant, ["{item.tag}\r", "\r", delete]) }
 }
@@ -514,7 +516,7 @@ test "a valve to close that's described as leaking is warned of, and still count
   expect desk.draft().contains("\n\n{one_warning}\n\nValves to close (2)\n")
 }
 
-test "once that valve is marked, the warning is for the one beyond it" {
+test "once a valve that's described as leaking is marked, the warning is for the one beyond it" {
   var desk = desk_for(described_leaks_file)
   frame = desk.press("p-1\r{down}\r")
   expect rows_on_screen(frame) == [
@@ -527,7 +529,7 @@ test "once that valve is marked, the warning is for the one beyond it" {
   expect rows_of(frame)[1] == one_warning and desk.draft().contains(one_warning)
 }
 
-test "the warning comes first in the note of a valve that's normally closed" {
+test "the warning of a leak comes first in the note of a valve that's normally closed" {
   file = described_leaks_file.replace(`"Suction, passing"`, `closed "Suction, was leaking"`)
   var desk = desk_for(file)
   frame = desk.press("p-1\r")
@@ -538,7 +540,7 @@ test "the warning comes first in the note of a valve that's normally closed" {
   expect rows_of(frame)[1] == warning and desk.draft().contains(warning)
 }
 
-test "the warning stays in view when its valve has scrolled off the screen" {
+test "the warning of a leak stays in view when its valve has scrolled off the screen" {
   var desk = desk_for(described_leaks_file, (80, 11))
   frame = desk.press("p-1\r{end}")
   expect listed(frame, "CLOSE") == "" and rows_of(frame)[1] == one_warning
@@ -585,7 +587,9 @@ test "at each size, an item's screen shows the selected row or says that it's to
   }
 }
 
-test "it does so on any plant, as keys are pressed and the terminal is resized" (seed: u64) {
+test "after any keys and resizes, the selected row is shown or the terminal is called too small" (
+  seed: u64,
+) {
   set_time_limit(120s)
   var rng = random.new(seed)
   plant = random_valid_plant(edit rng)
@@ -611,7 +615,7 @@ test "enlarging the terminal brings the list back as it was, whatever was presse
 }
 
 // The list widget may scroll at these sizes, so this is a list that needs no scrolling.
-test "so it does after a terminal of one row, or a very narrow one" {
+test "enlarging a terminal of one row, or a very narrow one, brings the list back as it was" {
   var desk = Desk((80, 30))
   before = desk.press("p101a\r\r")
   expect says_too_small(desk.resize(each((80, 1), (16, 30))))
@@ -708,7 +712,7 @@ test "a position holds for other items, and the top row is selected once the val
   expect selection(frame).starts_with("CLOSE V-101") and listed(frame, "TODAY") == ""
 }
 
-test "on any other kind of item, Ctrl-T only says that it isn't an isolating valve" {
+test "on a drain or a one-way valve, Ctrl-T only says that it isn't an isolating valve" {
   (steps, tag) = each((6, "D-111"), (8, "NRV-101B"))
   var desk = Desk((100, 30))
   before = desk.press("p101b\r{down.repeat(steps)}")
@@ -756,7 +760,7 @@ test "in the search, Ctrl-T switches no other kind of item, and needs a match" {
   expect desk.app.switched.is_empty()
 }
 
-test "what was said on one screen isn't left on the other" {
+test "a notice isn't carried from the search to an item's screen, or back" {
   var desk = Desk()
   expect not desk.press("p101a{ctrl_t}\r").text().contains("isolating valve")
   expect not desk.press("\r{escape}").text().contains("V-101")
@@ -845,7 +849,7 @@ test "valves on the boundary aren't offered" {
   expect not frame.text().contains("could be fed") and listed(frame, "COULD OPEN") == ""
 }
 
-test "a note has its valves in the order of flow, and their rows are in the file's order" {
+test "an offer has its valves in the order of flow, and their rows are in the file's order" {
   var desk = desk_for(spare_pump_file)
   expect rows_on_screen(desk.press("p-a\r")) == [
     "CLOSE A-1 between TK and P-A",
@@ -916,7 +920,7 @@ test "in the search, Ctrl-K keeps nothing and takes nothing back" {
   expect desk.kept() == "E-120"
 }
 
-test "nor does it at the question, and declining leaves the drafts kept" {
+test "Ctrl-K does nothing at the question, and declining leaves the drafts kept" {
   var desk = Desk()
   _ = desk.press("p101a\r{ctrl_k}e120\r{ctrl_k}{each("", "p101b\r")}")
   _ = desk.press("{ctrl_p}{each(ctrl_k, "{ctrl_k}n", "n{ctrl_k}")}")
@@ -1029,7 +1033,7 @@ test "after any keeping, marking and switching, what's printed is what the scree
 }
 
 // Random marks seldom take away some boundaries and spare others.
-test "so it is when several kept items have lost their boundaries, wherever they come" {
+test "what's printed is what the screens say, when several kept items have lost their boundaries" {
   tags = each(["P-101A", "E-120", "ST-101A", "AN-104"], ["AN-104", "ST-101A", "E-120", "P-101A"])
   var desk = Desk((140, 50))
   for tag in tags { _ = desk.press("{tag}\r{ctrl_k}") }
@@ -1051,14 +1055,14 @@ test "a closed one-way valve supplies nothing and isn't offered, but a plain one
   expect rows_on_screen(frame) == boundary and frame.text().contains("Nothing outside loses flow")
 }
 
-test "it's shown as normally closed, and Ctrl-T doesn't switch it" {
+test "a relief valve is shown as normally closed, and Ctrl-T doesn't switch it" {
   var desk = desk_for(relief_file)
   frame = desk.press("rv{ctrl_t}")
   expect selection(frame) == "RV one-way (normally closed)" and desk.app.switched.is_empty()
   expect rows_of(frame).last() == "RV isn't an isolating valve."
 }
 
-test "it's no way out for a pump" {
+test "a relief valve is no way out for a pump" {
   var desk = desk_for("""
     source S
     equipment P
@@ -1075,7 +1079,7 @@ test "it's no way out for a pump" {
   expect listed(frame, "NO SUPPLY") == "O" and listed(frame, "NO WAY OUT") == "P"
 }
 
-test "it's no boundary either, so a path through it is open" {
+test "a relief valve is no boundary, so a path through it is open" {
   var desk = desk_for("""
     source S
     valve V1
@@ -1207,7 +1211,7 @@ test "on a small screen, paging shows every row that the arrows can" (seed: u64)
   }
 }
 
-test "pages are the same if their keys come all at once, and don't turn at the question" {
+test "paging is the same if its keys come all at once, and does nothing at the question" {
   keys = each([page_down, page_down, page_down], [end, page_up, page_up], [page_down, up, page_up])
   var slow = Desk((80, 16)), quick = Desk((80, 16))
   _ = slow.press("p101a\r{down}\r{home}")
