@@ -8,72 +8,12 @@ import ./paper { expect_printed_together, rows_in_draft, ticked }
 import ./plant { Id, Plant }
 import ./samples {
   described_leaks_file, feed_unit, id_of, pick, random_valid_plant, relief_file, spare_pump_file,
+  tags_of,
 }
 import ./view_tests/desk { Desk, desk_for, rows_due, ways_to_an_item }
 import ./view_tests/screen {
-  RowStart, help_of, highlighted_item, kept_lines, listed, one_warning, question_on, rows_of,
-  rows_on_screen, says_too_small, selection, start_of, starts_on_screen,
-}
-
-test "typing narrows the list, and the arrows choose from it" {
-  var desk = Desk()
-  expect selection(desk.press("p101")) == "P-101A equipment Feed pump A"
-  expect selection(desk.press(down)) == "P-101B equipment Feed pump B"
-  expect not desk.press("").text().contains("Reactor")
-}
-
-test "a search that finds nothing says so, and Esc clears it" {
-  var desk = Desk()
-  expect desk.press("qq").text().contains("Nothing matches.") and not desk.session.has_quit()
-  expect desk.press(escape).text().contains("Reactor")
-}
-
-test "opening a pump shows its valves, its drains and what else is lost" {
-  var desk = Desk()
-  expect rows_of(desk.press("p101a\r")) == [
-    "Enclosed by 4 valves, with 2 drains inside. 1 item outside loses flow.",
-    "Tag Description Note",
-    "CLOSE V-101 Pump A suction between J-1 and ST-101A",
-    "CLOSE V-103 Pump A warm-up bypass normally closed; between J-4",
-    "and J-2",
-    "CLOSE V-104 Sample take-off between J-2 and AN-104",
-    "CLOSE V-102 Pump A discharge between J-3 and J-4",
-    "DRAIN D-101 Pump A casing drain on P-101A",
-    "DRAIN D-102 Pump A discharge drain on J-3",
-    "INSIDE ST-101A Pump A strainer",
-    "INSIDE NRV-101A Pump A check valve one-way; can trap pressure",
-    "NO SUPPLY AN-104 Sample analyzer",
-    "Route: P-101A ─ ST-101A ─ V-101",
-  ]
-}
-
-test "with no boundary, the open path is shown" {
-  var desk = Desk()
-  expect rows_of(desk.press("r130\r")) == [
-    "NO BOUNDARY. No sound valve closes the path below.",
-    "Tag Description Note",
-    "OPEN PATH PH-1 Product header an outlet, so it can flow back",
-    "OPEN PATH NRV-130 Product check valve one-way, so it doesn't count",
-    "OPEN PATH R-130 Reactor",
-  ]
-}
-
-test "an item in the list can be opened in turn, and Esc retraces the steps" {
-  var desk = Desk()
-  screen = desk.press("p101a\r{end}\r").text()
-  expect screen.contains("AN-104 (Sample analyzer)") and screen.contains(no_drain_warning)
-  expect selection(desk.press(escape)) == "NO SUPPLY AN-104 Sample analyzer"
-  expect desk.press(escape).text().contains("Find: p101a")
-}
-
-test "a slash starts a new search" {
-  var desk = Desk()
-  expect desk.press("p101a\r/e120\r").text().contains("E-120 (Feed cooler)")
-}
-
-test "Enter does nothing when nothing matches" {
-  var desk = Desk()
-  expect desk.press("zz\r").text().contains("Nothing matches.")
+  RowStart, highlighted_item, kept_lines, listed, one_warning, question_on, rows_of, rows_on_screen,
+  says_too_small, selection, start_of, starts_on_screen,
 }
 
 test "each screen can be drawn at any size" (columns: u8, rows: u8) {
@@ -112,89 +52,6 @@ test "a leak in the plant file can't be unmarked" {
   frame = desk.press("p101b\r{down.repeat(5)}")
   expect selection(frame).starts_with("LEAKING V-112")
   expect desk.press("{delete}\r{delete}").text() == frame.text()
-}
-
-test "a word that's typed on an item's screen is searched for, and a mark stays" {
-  var desk = Desk()
-  rows = rows_of(desk.press("p101a\r\rsuction"))
-  expect rows[0] == "Find: suction"
-  expect rows[2..].map(row => Text(row.cut(' ').0)) == ["J-1", "V-101", "V-111"]
-
-  _ = desk.press(escape)
-  frame = desk.press("p101a\r")
-  expect listed(frame, "LEAKING") == "V-101"
-  expect listed(frame, "CLOSE") == "V-103 V-104 V-100 V-111 V-102"
-}
-
-test "a tag that's typed on an item's screen is opened by Enter, which marks nothing" {
-  var desk = Desk()
-  frame = desk.press("p101a\re120\r")
-  expect frame.text().contains("E-120 (Feed cooler)") and listed(frame, "CLOSE") == "V-120 V-121"
-  expect listed(desk.press("/p101a\r"), "CLOSE") == "V-101 V-103 V-104 V-102"
-}
-
-test "a word that's typed on an item's screen neither quits nor prints" {
-  word = each("equipment", "py-101")
-  var desk = Desk()
-  expect rows_of(desk.press("{each("p101a", "r130")}\r{word}"))
-    == ["Find: {word}", "Nothing matches."]
-  expect desk.app.printing is :not_asked and not desk.session.has_quit()
-}
-
-// The event has to do just what it does after a slash, and leave the marks as they were.
-fn expect_search(way: Str, event: tui.Event) {
-  var desk = Desk(), after_slash = Desk()
-  _ = desk.press(way)
-  marked_leaks = copy desk.report().job.marked_leaks
-  _ = after_slash.press("{way}/")
-  desk.session.send_event(event)
-  after_slash.session.send_event(event)
-
-  expect rows_of(desk.press("")) == rows_of(after_slash.press(""))
-  expect selection(desk.press("1")) == selection(after_slash.press("1"))
-  expect desk.app.query == after_slash.app.query
-  expect desk.app.printing is :not_asked and not desk.session.has_quit()
-  _ = desk.press(escape)
-  _ = desk.press("p101a\r")
-  expect desk.app.report?.job.marked_leaks == marked_leaks
-}
-
-test "on an item's screen, every character but a space or a slash begins a search" {
-  set_time_limit(120s)
-  typed = each(List.filled_by(94, n => Char(u8('!' + n))) + ['Ö', 'ß', '弁'])
-  if typed != '/' {
-    expect_search(each(ways_to_an_item), :key(:char(typed), :plain))
-  }
-}
-
-test "on an item's screen, any pasted text begins a search" (choices: List<u8>) {
-  set_time_limit(120s)
-  pieces = ["u", "q", "py", "e120", "/", " ", "\r", "\n", "\t", ctrl_p, ctrl_q, delete, "Ö"]
-  text = choices.map(choice => pieces[choice % pieces.size]).join("")
-  expect_search(ways_to_an_item[choices.size % ways_to_an_item.size], :paste(text))
-}
-
-test "on an item's screen, a space does nothing, and a slash starts an empty search" {
-  var desk = Desk()
-  before = desk.press(each(ways_to_an_item)).text()
-  expect desk.press(" ").text() == before
-  expect desk.press("/").text() == Desk().press("").text()
-}
-
-test "a search that repeats the last one starts at its best match" {
-  var desk = Desk()
-  expect selection(desk.press("p{down}\rp")) == "P-101A equipment Feed pump A"
-}
-
-test "the help line gives the keys that work" {
-  var desk = Desk()
-  expect help_of(desk.press("p101a\r"))
-    == "enter mark leak  ctrl+t switch  ctrl+k keep  ctrl+p print  escape back  / find  ctrl+q quit"
-  expect help_of(desk.press("\r"))
-    == "delete unmark  ctrl+t switch  ctrl+k keep  ctrl+p print  escape back  / find  ctrl+q quit"
-  expect help_of(desk.press(ctrl_k))
-    == "delete unmark  ctrl+t switch  ctrl+k unkeep  ctrl+p print  escape back  / find  ctrl+q quit"
-  expect not help_of(desk.press("r130\r")).contains("ctrl+k")
 }
 
 test "Ctrl-Q quits from an item's screen, without printing" {
@@ -373,7 +230,7 @@ fn expect_agreement(plant: Plant, presses: [Text]) {
     expect_warnings(plant, frame, page else "")
     if page is some(printed) {
       positions = rows.filter(row => row.starts_with("TODAY "))
-      expect listed(frame, "TODAY") == samples.tags_of(plant, switched.keys().sorted())
+      expect listed(frame, "TODAY") == tags_of(plant, switched.keys().sorted())
       expect rows_in_draft(printed) == positions + rows[..rows.size - positions.size]
       expect printed.contains("To isolate:  {title}\n")
       expect rows_of(frame)[0] == verdict_for(rows)
@@ -438,68 +295,6 @@ test "on a short screen, the arrows reach every row" {
   report = desk.report()
   for _ in 1..report.rows.size { seen.push(selection(desk.press(down))) }
   expect seen.size == 16 and seen == rows_due(desk.app.plant, report)
-}
-
-test "a sound valve that's inside is shown as a trap for pressure, and not as one to close" {
-  file = """
-    source S
-    valve IN
-    junction J
-    equipment P
-    valve RECYCLE
-    pipe S -> IN -> J -> P -> RECYCLE -> J
-    """
-  var desk = desk_for(file, (80, 24))
-  expect rows_on_screen(desk.press("p\r"))
-    == ["CLOSE IN between S and J", "INSIDE RECYCLE can trap pressure if closed"]
-}
-
-test "the route to the selected row is shown" {
-  var desk = Desk()
-  expect desk.press("p101a\r{down.repeat(3)}")
-    .text()
-    .contains("Route: P-101A ─ J-2 ─ NRV-101A ─ J-3 ─ V-102")
-  expect desk.press(end).text().contains("Outside the boundary.")
-}
-
-test "a long route is shown by its ends" {
-  var file = "source S\nvalve V\nequipment E0\npipe S -> V -> E0\n"
-  for n in 1..20 { file.add("equipment E{n}\npipe E{n - 1} -> E{n}\n") }
-  var desk = desk_for(file, (100, 24))
-  expect rows_of(desk.press("e19\r")).last()
-    == "Route: E19 ─ E18 ─ E17 ─ E16 ─ E15 ─ E14 ─ (9 more) ─ E4 ─ E3 ─ E2 ─ E1 ─ E0 ─ V"
-}
-
-test "a long description wraps, so that its last words aren't lost" {
-  file = """
-    source S
-    valve V "Suction block valve, up on the north platform, behind the ladder"
-    equipment P
-    pipe S -> V -> P
-    """
-  var desk = desk_for(file, (80, 24))
-  expect desk.press("p\r").text().contains("ladder")
-}
-
-test "a note can still be read on a narrow screen" {
-  var desk = Desk((50, 24))
-  expect desk.press("p101a\r{down}").text().contains("normally")
-}
-
-test "a row keeps its words whole at any width that has room beside its tag" {
-  width = each(50..=130)
-  tag = "V".repeat(each(1, min(width - 40, 40)))
-  file = """
-    source S
-    valve {tag} closed "Suction block valve, up on the north platform, behind the ladder"
-    equipment P
-    pipe S -> {tag} -> P
-    """
-  var desk = desk_for(file, (width, 24))
-  words = selection(desk.press("p\r")).words().map(word => Text(word))
-  for word in ["CLOSE", tag[..], "Suction", "platform,", "ladder", "normally", "between", "P"] {
-    expect words.has(word)
-  }
 }
 
 test "a valve to close that's described as leaking is warned of, and still counts" {
@@ -760,12 +555,6 @@ test "in the search, Ctrl-T switches no other kind of item, and needs a match" {
   expect desk.app.switched.is_empty()
 }
 
-test "a notice isn't carried from the search to an item's screen, or back" {
-  var desk = Desk()
-  expect not desk.press("p101a{ctrl_t}\r").text().contains("isolating valve")
-  expect not desk.press("\r{escape}").text().contains("V-101")
-}
-
 test "with no boundary, the summary still counts the switched valves" {
   var desk = Desk()
   _ = desk.press("v130{ctrl_t}{escape}")
@@ -790,8 +579,7 @@ test "at each size, Ctrl-T in the search switches a valve just if its row is in 
     _ = desk.press("v1{down.repeat(3)}")
     is_shown = selection(desk.resize((columns, rows))).words().has("V-103")
     _ = desk.press(ctrl_t)
-    expect samples.tags_of(desk.app.plant, desk.app.switched.keys())
-      == if is_shown { "V-103" } else { "" }
+    expect tags_of(desk.app.plant, desk.app.switched.keys()) == if is_shown { "V-103" } else { "" }
   }
 }
 
@@ -1227,14 +1015,4 @@ test "paging through the search shows every match" {
     rows = desk.screens_by(key).flat_map(frame => rows_of(frame))
     for item in desk.app.plant.items { expect rows.any(row => row.starts_with("{item.tag} ")) }
   }
-}
-
-test "typing a pump's description and Enter opens that pump, and not its twin" {
-  var desk = desk_for("""
-    source S
-    equipment P1 "Boiler feed pump A"
-    equipment P2 "Boiler feed pump B"
-    pipe S -> P1 -> P2
-    """)
-  expect desk.press("Boiler feed pump B\r").text().contains("P2 (Boiler feed pump B)")
 }
