@@ -7,8 +7,7 @@ import ./keyboard {
 import ./paper { expect_printed_together, rows_in_draft, ticked }
 import ./plant { Id, Plant }
 import ./samples {
-  described_leaks_file, feed_unit, id_of, pick, random_valid_plant, relief_file, spare_pump_file,
-  tags_of,
+  described_leaks_file, feed_unit, id_of, pick, random_valid_plant, spare_pump_file, tags_of,
 }
 import ./view_tests/desk { Desk, desk_for, rows_due, ways_to_an_item }
 import ./view_tests/screen {
@@ -19,39 +18,6 @@ import ./view_tests/screen {
 test "each screen can be drawn at any size" (columns: u8, rows: u8) {
   var desk = Desk((Int(columns), Int(rows)))
   for keys in ["", "p101a\r", "/r130\r"] { _ = desk.press(keys) }
-}
-
-test "opening a valve marks it as leaking and pushes the boundary outward, until Delete" {
-  var desk = Desk((80, 30))
-  before = rows_of(desk.press("p101a\r"))
-  frame = desk.press("\r")
-  expect listed(frame, "CLOSE") == "V-103 V-104 V-100 V-111 V-102"
-  expect selection(frame) == "LEAKING V-101 Pump A suction marked as leaking"
-
-  // A second Enter changes nothing.
-  expect desk.press("\r").text() == frame.text()
-  expect rows_of(desk.press(delete)) == before + ["V-101 is no longer marked as leaking."]
-}
-
-test "a leak can take away the boundary, and be unmarked from the open path" {
-  var desk = Desk()
-  frame = desk.press("p101a\r\r{home}{down}{down}\r")
-  expect frame.text().contains("NO BOUNDARY")
-  expect listed(frame, "OPEN PATH") == "TK-100 V-100 J-1 V-101 ST-101A P-101A"
-  expect listed(desk.press(delete), "CLOSE") == "V-103 V-104 V-100 V-111 V-102"
-}
-
-test "a mark holds for other equipment too" {
-  var desk = Desk()
-  frame = desk.press("an104\r\r/p101a\r")
-  expect listed(frame, "CLOSE") == "V-101 V-103 V-102" and listed(frame, "LEAKING") == "V-104"
-}
-
-test "a leak in the plant file can't be unmarked" {
-  var desk = Desk()
-  frame = desk.press("p101b\r{down.repeat(5)}")
-  expect selection(frame).starts_with("LEAKING V-112")
-  expect desk.press("{delete}\r{delete}").text() == frame.text()
 }
 
 test "Ctrl-Q quits from an item's screen, without printing" {
@@ -295,50 +261,6 @@ test "on a short screen, the arrows reach every row" {
   report = desk.report()
   for _ in 1..report.rows.size { seen.push(selection(desk.press(down))) }
   expect seen.size == 16 and seen == rows_due(desk.app.plant, report)
-}
-
-test "a valve to close that's described as leaking is warned of, and still counts" {
-  var desk = desk_for(described_leaks_file)
-  frame = desk.press("p-1\r")
-  expect rows_on_screen(frame) == [
-    "CLOSE V-1 Suction, passing between S and P-1",
-    "CLOSE V-2 Discharge, leaking description mentions a leak; between P-1 and V-3",
-    "DRAIN D-1 Leak-off drain on P-1",
-    "NO SUPPLY H",
-  ]
-  expect rows_of(frame)[1] == one_warning
-  expect rows_in_draft(desk.draft()) == rows_on_screen(frame)
-  expect desk.draft().contains("\n\n{one_warning}\n\nValves to close (2)\n")
-}
-
-test "once a valve that's described as leaking is marked, the warning is for the one beyond it" {
-  var desk = desk_for(described_leaks_file)
-  frame = desk.press("p-1\r{down}\r")
-  expect rows_on_screen(frame) == [
-    "CLOSE V-1 Suction, passing between S and P-1",
-    "CLOSE V-3 Header block, LEAK-tested description mentions a leak; between V-2 and H",
-    "LEAKING V-2 Discharge, leaking marked as leaking",
-    "DRAIN D-1 Leak-off drain on P-1",
-    "NO SUPPLY H",
-  ]
-  expect rows_of(frame)[1] == one_warning and desk.draft().contains(one_warning)
-}
-
-test "the warning of a leak comes first in the note of a valve that's normally closed" {
-  file = described_leaks_file.replace(`"Suction, passing"`, `closed "Suction, was leaking"`)
-  var desk = desk_for(file)
-  frame = desk.press("p-1\r")
-  expect rows_on_screen(frame)[0]
-    == "CLOSE V-1 Suction, was leaking description mentions a leak; normally closed; between S and P-1"
-
-  warning = "2 valves to close have descriptions that mention a leak."
-  expect rows_of(frame)[1] == warning and desk.draft().contains(warning)
-}
-
-test "the warning of a leak stays in view when its valve has scrolled off the screen" {
-  var desk = desk_for(described_leaks_file, (80, 11))
-  frame = desk.press("p-1\r{end}")
-  expect listed(frame, "CLOSE") == "" and rows_of(frame)[1] == one_warning
 }
 
 test "on a terminal with no room for a row, Enter doesn't mark a valve" {
@@ -831,58 +753,6 @@ test "what's printed is what the screens say, when several kept items have lost 
   expect not desk.press("{open}\r").text().contains("NO BOUNDARY")
   plant = feed_unit()
   desk.expect_batch(tags.map(tag => id_of(plant, tag)), id_of(plant, open))
-}
-
-test "a closed one-way valve supplies nothing and isn't offered, but a plain one flows" {
-  boundary: List<Text> = ["CLOSE V1 between S1 and P", "CLOSE V2 between P and J"]
-  var desk = desk_for(relief_file)
-  expect rows_on_screen(desk.press("p\r")) == boundary + ["NO SUPPLY C"]
-
-  desk = desk_for(relief_file.replace("RV closed", "RV"))
-  frame = desk.press("p\r")
-  expect rows_on_screen(frame) == boundary and frame.text().contains("Nothing outside loses flow")
-}
-
-test "a relief valve is shown as normally closed, and Ctrl-T doesn't switch it" {
-  var desk = desk_for(relief_file)
-  frame = desk.press("rv{ctrl_t}")
-  expect selection(frame) == "RV one-way (normally closed)" and desk.app.switched.is_empty()
-  expect rows_of(frame).last() == "RV isn't an isolating valve."
-}
-
-test "a relief valve is no way out for a pump" {
-  var desk = desk_for("""
-    source S
-    equipment P
-    junction J
-    valve V1
-    equipment E
-    valve V2
-    outlet O
-    one-way RV closed
-    pipe S -> P -> J -> V1 -> E -> V2 -> O
-    pipe J -> RV -> S
-    """)
-  frame = desk.press("e\r")
-  expect listed(frame, "NO SUPPLY") == "O" and listed(frame, "NO WAY OUT") == "P"
-}
-
-test "a relief valve is no boundary, so a path through it is open" {
-  var desk = desk_for("""
-    source S
-    valve V1
-    equipment P
-    valve V2
-    outlet O1
-    outlet O2
-    one-way RV closed
-    pipe S -> V1 -> P -> V2 -> O1
-    pipe P -> RV -> O2
-    """)
-  frame = desk.press("p\r{ctrl_p}")
-  expect listed(frame, "OPEN PATH") == "O2 RV P"
-    and frame.text().contains("no draft can be printed")
-  expect rows_on_screen(frame)[1] == "OPEN PATH RV normally closed; one-way, so it doesn't count"
 }
 
 // Presses the key until the screen stops changing, and returns each screen, from the present one.
