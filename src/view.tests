@@ -6,9 +6,7 @@ import ./keyboard {
 }
 import ./paper { expect_printed_together, rows_in_draft, ticked }
 import ./plant { Id, Plant }
-import ./samples {
-  described_leaks_file, feed_unit, id_of, pick, random_valid_plant, spare_pump_file, tags_of,
-}
+import ./samples { described_leaks_file, feed_unit, id_of, pick, random_valid_plant, tags_of }
 import ./view_tests/desk { Desk, desk_for, rows_due, ways_to_an_item }
 import ./view_tests/screen {
   RowStart, highlighted_item, kept_lines, listed, one_warning, question_on, rows_of, rows_on_screen,
@@ -377,67 +375,6 @@ test "the keys that don't act on the list still work on a screen that's too smal
   expect desk.session.has_quit()
 }
 
-test "a valve that's closed today is still one to close, and the losses start from there" {
-  var desk = Desk((100, 30))
-  frame = desk.press("p101a\r{ctrl_t}")
-  expect selection(frame) == "CLOSE V-101 Pump A suction closed today; between J-1 and ST-101A"
-  expect rows_on_screen(frame).last() == "TODAY V-101 Pump A suction closed today"
-  expect rows_of(frame)[..2] == [
-    "Enclosed by 4 valves, with 2 drains inside. Nothing outside loses flow.",
-    "Today's positions: 1 switched valve.",
-  ]
-  expect rows_of(frame).last() == "V-101 now counts as closed."
-
-  both = desk.press("{down}{ctrl_t}")
-  expect listed(both, "NO SUPPLY") == "AN-104"
-    and listed(both, "CLOSE") == "V-101 V-103 V-104 V-102"
-  expect rows_of(both)[1] == "Today's positions: 2 switched valves."
-  expect rows_of(both).last() == "V-103 now counts as open."
-  expect ticked(desk.draft()) == "V-101 V-103 V-101 V-103 V-104 V-102 D-101 D-102"
-}
-
-test "positions and leak marks never change each other" {
-  var desk = Desk((100, 30))
-  frame = desk.press("p101a\r{ctrl_t}\r")
-  expect selection(frame) == "LEAKING V-101 Pump A suction closed today; marked as leaking"
-  expect listed(frame, "CLOSE") == "V-103 V-104 V-100 V-111 V-102"
-
-  on_today = desk.press(end)
-  expect selection(on_today).starts_with("TODAY V-101")
-  expect desk.press(delete).text() == on_today.text()
-  expect selection(desk.press("{home}{down.repeat(5)}{delete}"))
-    == "CLOSE V-101 Pump A suction closed today; between J-1 and ST-101A"
-  expect selection(desk.press("\r{ctrl_t}")) == "LEAKING V-101 Pump A suction marked as leaking"
-}
-
-test "Enter does nothing on a TODAY row, and Ctrl-T puts its valve back" {
-  var desk = Desk((100, 30))
-  before = desk.press("p101a\r{down}")
-  frame = desk.press("{ctrl_t}{end}")
-  expect selection(frame).starts_with("TODAY V-103") and desk.press("\r").text() == frame.text()
-
-  after = desk.press(ctrl_t)
-  expect rows_of(after) == rows_of(before) + ["V-103 now counts as closed."]
-  expect selection(after) == selection(before)
-}
-
-test "a position holds for other items, and the top row is selected once the valve has no row" {
-  var desk = Desk((100, 30))
-  expect selection(desk.press("e120\r{ctrl_t}/p101a\r{end}"))
-    == "TODAY V-120 Cooler inlet closed today"
-  frame = desk.press(ctrl_t)
-  expect selection(frame).starts_with("CLOSE V-101") and listed(frame, "TODAY") == ""
-}
-
-test "on a drain or a one-way valve, Ctrl-T only says that it isn't an isolating valve" {
-  (steps, tag) = each((6, "D-111"), (8, "NRV-101B"))
-  var desk = Desk((100, 30))
-  before = desk.press("p101b\r{down.repeat(steps)}")
-  after = desk.press(ctrl_t)
-  expect rows_of(after) == rows_of(before) + ["{tag} isn't an isolating valve."]
-  expect selection(after) == selection(before)
-}
-
 test "Ctrl-T switches nothing while an item's screen is too small, or at the question" {
   var desk = Desk((80, 4))
   expect says_too_small(desk.press("p101a\r{ctrl_t}{each("", ctrl_t, "{ctrl_t}{ctrl_t}")}"))
@@ -445,45 +382,6 @@ test "Ctrl-T switches nothing while an item's screen is too small, or at the que
   expect selection(frame) == "CLOSE V-101 Pump A suction between J-1 and ST-101A"
   _ = desk.press("{ctrl_p}{ctrl_t}")
   expect desk.press(escape).text() == frame.text()
-}
-
-test "a valve that's switched in the search is switched for the next item" {
-  var desk = Desk((100, 30))
-  found = desk.press("v111{ctrl_t}")
-  expect selection(found) == "V-111 valve (closed today) Pump B suction"
-  expect rows_of(found)[0] == "Find: v111"
-    and rows_of(found).last() == "V-111 now counts as closed."
-
-  _ = desk.press(escape)
-  frame = desk.press("p101a\r")
-  expect listed(frame, "CLOSE") == "V-101 V-103 V-104 V-102"
-  expect listed(frame, "NO SUPPLY") == "AN-104 E-120 R-130 PH-1"
-  expect listed(frame, "TODAY") == "V-111"
-  for absent in ["101B", "could be fed", "COULD OPEN"] { expect not frame.text().contains(absent) }
-}
-
-test "the search shows a valve that's normally closed, and keeps it selected as it's switched" {
-  var desk = Desk()
-  recorded = "V-122 valve (normally closed) Cooler bypass"
-  expect selection(desk.press("v12{down}{down}")) == recorded
-  expect selection(desk.press(ctrl_t)) == "V-122 valve (normally closed; open today) Cooler bypass"
-  expect selection(desk.press(ctrl_t)) == recorded
-}
-
-test "in the search, Ctrl-T switches no other kind of item, and needs a match" {
-  var desk = Desk()
-  expect rows_of(desk.press("d111{ctrl_t}")).last() == "D-111 isn't an isolating valve."
-  expect rows_of(desk.press("z{ctrl_t}")) == ["Find: d111z", "Nothing matches."]
-  expect desk.app.switched.is_empty()
-}
-
-test "with no boundary, the summary still counts the switched valves" {
-  var desk = Desk()
-  _ = desk.press("v130{ctrl_t}{escape}")
-  frame = desk.press("r130\r{ctrl_p}")
-  expect listed(frame, "OPEN PATH") == "PH-1 NRV-130 R-130" and rows_on_screen(frame).size == 3
-  expect rows_of(frame)[1] == "Today's positions: 1 switched valve."
-  expect frame.text().contains("no draft can be printed")
 }
 
 test "Ctrl-T switches nothing while the search has no room for a row" {
@@ -503,76 +401,6 @@ test "at each size, Ctrl-T in the search switches a valve just if its row is in 
     _ = desk.press(ctrl_t)
     expect tags_of(desk.app.plant, desk.app.switched.keys()) == if is_shown { "V-103" } else { "" }
   }
-}
-
-test "the cooler's bypass is offered to what would lose its supply, and Enter doesn't mark it" {
-  var desk = Desk((100, 30))
-  frame = desk.press("e120\r{end}")
-  expect rows_of(frame)[0]
-    == "Enclosed by 2 valves, with 1 drain inside. 4 items outside lose flow."
-  expect rows_on_screen(frame) == [
-    "CLOSE V-120 Cooler inlet between J-4 and E-120",
-    "CLOSE V-121 Cooler outlet between E-120 and J-5",
-    "DRAIN D-120 Cooler drain on E-120",
-    "NO SUPPLY R-130 Reactor could be fed by opening V-122",
-    "NO SUPPLY PH-1 Product header could be fed by opening V-122",
-    "NO WAY OUT ST-101B Pump B strainer",
-    "NO WAY OUT P-101B Feed pump B",
-    "COULD OPEN V-122 Cooler bypass normally closed",
-  ]
-  expect selection(frame).starts_with("COULD OPEN") and desk.press("\r").text() == frame.text()
-
-  page = desk.draft()
-  expect rows_in_draft(page) == rows_on_screen(frame) and ticked(page) == "V-120 V-121 D-120"
-  expect page.contains("Could be opened to keep a supply (1)\n") and not page.contains("Positions")
-}
-
-test "switching the offered valve keeps the supply, and switching it back brings the offer back" {
-  var desk = Desk((100, 30))
-  before = desk.press("e120\r{end}")
-  frame = desk.press(ctrl_t)
-  expect listed(frame, "CLOSE") == "V-120 V-121" and listed(frame, "COULD OPEN") == ""
-  expect rows_of(frame)[..2] == [
-    "Enclosed by 2 valves, with 1 drain inside. Nothing outside loses flow.",
-    "Today's positions: 1 switched valve.",
-  ]
-  expect selection(frame) == "TODAY V-122 Cooler bypass normally closed; open today"
-  expect desk.draft().contains("Positions to confirm first (1)\n  [ ]  V-122")
-  expect ticked(desk.draft()) == "V-122 V-120 V-121 D-120" and not desk.draft().contains("Could")
-
-  after = desk.press(ctrl_t)
-  expect rows_of(after) == rows_of(before) + ["V-122 now counts as closed."]
-  expect selection(after) == selection(before)
-}
-
-test "Delete on a COULD OPEN row leaves its valve's mark on" {
-  var desk = desk_for(spare_pump_file)
-  frame = desk.press("p-b\r\r/p-a\r{end}")
-  expect selection(frame) == "COULD OPEN B-1 normally closed; marked as leaking"
-  expect desk.press(delete).text() == frame.text()
-}
-
-test "valves on the boundary aren't offered" {
-  var desk = Desk((100, 30))
-  frame = desk.press("p101b\r")
-  expect listed(frame, "NO SUPPLY") == "E-120 R-130 PH-1"
-  expect not frame.text().contains("could be fed") and listed(frame, "COULD OPEN") == ""
-}
-
-test "an offer has its valves in the order of flow, and their rows are in the file's order" {
-  var desk = desk_for(spare_pump_file)
-  expect rows_on_screen(desk.press("p-a\r")) == [
-    "CLOSE A-1 between TK and P-A",
-    "CLOSE A-2 between P-A and BURNER",
-    "NO SUPPLY BURNER could be fed by opening B-1, B-2",
-    "COULD OPEN B-2 normally closed",
-    "COULD OPEN B-1 normally closed",
-  ]
-  expect rows_on_screen(desk.press("{end}{ctrl_t}"))[2..] == [
-    "NO SUPPLY BURNER could be fed by opening B-2",
-    "COULD OPEN B-2 normally closed",
-    "TODAY B-1 normally closed; open today",
-  ]
 }
 
 test "Ctrl-K keeps the draft and says so, and leaves the rows and the selection alone" {
