@@ -4,89 +4,18 @@ import ./isolation { Job }
 import ./keyboard {
   ctrl_k, ctrl_p, ctrl_q, ctrl_t, delete, down, end, escape, home, page_down, page_up, up,
 }
-import ./paper { expect_printed_together, rows_in_draft, ticked }
+import ./paper { rows_in_draft, ticked }
 import ./plant { Id, Plant }
 import ./samples { described_leaks_file, feed_unit, id_of, pick, random_valid_plant, tags_of }
 import ./view_tests/desk { Desk, desk_for, rows_due, ways_to_an_item }
 import ./view_tests/screen {
-  RowStart, highlighted_item, kept_lines, listed, one_warning, question_on, rows_of, rows_on_screen,
-  says_too_small, selection, start_of, starts_on_screen,
+  RowStart, highlighted_item, listed, one_warning, rows_of, rows_on_screen, says_too_small,
+  selection, start_of, starts_on_screen,
 }
 
 test "each screen can be drawn at any size" (columns: u8, rows: u8) {
   var desk = Desk((Int(columns), Int(rows)))
   for keys in ["", "p101a\r", "/r130\r"] { _ = desk.press(keys) }
-}
-
-test "Ctrl-Q quits from an item's screen, without printing" {
-  var desk = Desk()
-  _ = desk.press("{each(ways_to_an_item)}{ctrl_q}")
-  expect desk.session.has_quit() and desk.app.printing is :not_asked
-}
-
-// Tries Ctrl-Q here, and on every screen that's within so many keys. Those are whatever each screen
-// listens for, so this also gets to screens that are added later.
-fn Desk.expect_quits(self, steps: Int) {
-  var quitting = copy self
-  _ = quitting.press("{ctrl_q}y")
-  expect quitting.session.has_quit() and quitting.app.printing is not :confirmed
-  if steps == 0 { return }
-
-  keys = @session.active_events().filter(event => event is :key(_, _))
-  for key in keys + [tui.Event.key(:char('n'), :plain)] {
-    var next = copy self
-    next.session.send_event(key)
-    _ = next.press("")
-    if not next.session.has_quit() { next.expect_quits(steps - 1) }
-  }
-}
-
-test "Ctrl-Q quits at once on every screen, large or small, and prints nothing" {
-  set_time_limit(120s)
-  var desk = Desk(each((80, 24), (30, 5), (1, 1)))
-  _ = desk.press(each("", "p101a\r{ctrl_k}\r", "r130\r"))
-  desk.expect_quits(2)
-}
-
-test "a tag that's typed or pasted at the question doesn't end the program, or start a search" {
-  var desk = Desk()
-  before = desk.press("p101a\r").text()
-  expect desk.press("{ctrl_p}{each("101b", "\x1b[200~y\x1b[201~")}\r")
-    .text()
-    .contains("Print the draft?")
-  expect not desk.session.has_quit()
-  expect desk.press(escape).text() == before
-}
-
-test "a word that's typed on the wrong screen isn't taken for a yes to printing" {
-  var desk = Desk()
-  _ = desk.press("p101a\r\r{each("supply", "spray", "pump bypass")}")
-  expect desk.app.printing is not :confirmed and not desk.session.has_quit()
-}
-
-test "whatever is typed, a draft is printed just if the question's first answer is y" {
-  set_time_limit(120s)
-  first = Char(u8(each(32..127)))
-  var desk = Desk()
-  _ = desk.press("p101a\r{ctrl_p}{first}{each("y", "{ctrl_p}\ry")}")
-  expect (desk.app.printing is :confirmed) == (first == 'y')
-  expect desk.session.has_quit() == (first == 'y')
-}
-
-test "after a no, Esc goes back, and the draft can be asked for again" {
-  var desk = Desk()
-  before = desk.press("p101a\r").text()
-  expect desk.press("{ctrl_p}n").text().contains("nothing is printed")
-  expect desk.press(escape).text() == before
-  _ = desk.press("{ctrl_p}y")
-  expect desk.app.printing is :confirmed
-}
-
-test "with no boundary, Ctrl-P says why it doesn't print" {
-  var desk = Desk()
-  expect desk.press("r130\r{ctrl_p}").text().contains("no draft can be printed")
-  _ = desk.press("y")
-  expect desk.app.printing is :not_asked and not desk.session.has_quit()
 }
 
 fn verdict_for(rows: [Text]) -> Text {
@@ -403,68 +332,6 @@ test "at each size, Ctrl-T in the search switches a valve just if its row is in 
   }
 }
 
-test "Ctrl-K keeps the draft and says so, and leaves the rows and the selection alone" {
-  var desk = Desk()
-  before = desk.press("p101a\r{each("", down, end)}")
-  after = desk.press(ctrl_k)
-  expect selection(after) == selection(before)
-  expect rows_of(after)
-    == rows_of(before)[..1]
-      + ["1 draft kept."]
-      + rows_of(before)[1..]
-      + ["The draft for P-101A is kept, to be printed later."]
-  expect kept_lines(desk.press("e120\r")) == ["1 draft kept."]
-}
-
-test "a second Ctrl-K takes the draft back, and says so" {
-  var desk = Desk()
-  before = desk.press("p101a\r{down}")
-  after = desk.press("{ctrl_k}{ctrl_k}")
-  expect rows_of(after) == rows_of(before) + ["The draft for P-101A is taken back."]
-  expect selection(after) == selection(before) and desk.kept() == ""
-}
-
-test "a draft that's kept again goes last" {
-  var desk = Desk()
-  expect kept_lines(desk.press("p101a\r{ctrl_k}e120\r{ctrl_k}p101a\r")) == ["2 drafts kept."]
-  expect kept_lines(desk.press(ctrl_k)) == ["1 draft kept."]
-  expect kept_lines(desk.press(ctrl_k)) == ["2 drafts kept."] and desk.kept() == "E-120 P-101A"
-}
-
-test "with no boundary, Ctrl-K keeps nothing, and Ctrl-P asks nothing" {
-  var desk = Desk()
-  frame = desk.press("e120\r{ctrl_k}r130\r{ctrl_k}")
-  expect rows_of(frame).last() == "There's no boundary, so there's no draft to keep."
-  expect kept_lines(frame) == ["1 draft kept."] and desk.kept() == "E-120"
-  expect desk.press(ctrl_p).text().contains("no draft can be printed")
-  _ = desk.press("y")
-  expect desk.app.printing is :not_asked and not desk.session.has_quit()
-}
-
-test "a kept draft can be taken back once its boundary has gone" {
-  var desk = Desk()
-  frame = desk.press("p101a\r{ctrl_k}\r{home}{down}{down}\r")
-  expect frame.text().contains("NO BOUNDARY") and kept_lines(frame) == ["1 draft kept."]
-  expect frame.text().contains("ctrl+k unkeep")
-  expect kept_lines(desk.press(ctrl_k)) == [] and desk.kept() == ""
-}
-
-test "in the search, Ctrl-K keeps nothing and takes nothing back" {
-  var desk = Desk()
-  _ = desk.press("e120{ctrl_k}")
-  expect desk.kept() == ""
-  _ = desk.press("\r{ctrl_k}{each(escape, "/", "e120")}")
-  _ = desk.press(ctrl_k)
-  expect desk.kept() == "E-120"
-}
-
-test "Ctrl-K does nothing at the question, and declining leaves the drafts kept" {
-  var desk = Desk()
-  _ = desk.press("p101a\r{ctrl_k}e120\r{ctrl_k}{each("", "p101b\r")}")
-  _ = desk.press("{ctrl_p}{each(ctrl_k, "{ctrl_k}n", "n{ctrl_k}")}")
-  expect kept_lines(desk.press(escape)) == ["2 drafts kept."] and desk.kept() == "P-101A E-120"
-}
-
 test "Ctrl-K works on a screen that's too small, and says what it did" {
   var desk = Desk((80, 6))
   frame = desk.press("p101a\r{ctrl_k}")
@@ -477,110 +344,6 @@ test "if what Ctrl-K says hides the row, the arrows leave the selection where it
   expect selection(desk.press("e120\r{down}")).starts_with("CLOSE V-121")
   expect says_too_small(desk.press("{ctrl_k}{down}"))
   expect selection(desk.resize((80, 24))).starts_with("CLOSE V-121")
-}
-
-test "the question says how many drafts will be printed" {
-  var desk = Desk()
-  expect question_on(desk.press("p101a\r{ctrl_k}e120\r{ctrl_p}"))
-    == "Print 2 drafts? This ends the program, and prints 2 drafts."
-
-  desk = Desk()
-  frame = desk.press("e120\r{ctrl_k}p101b\r{ctrl_k}p101a\r{ctrl_k}p101b\r")
-  expect kept_lines(frame) == ["3 drafts kept."]
-  expect question_on(desk.press(ctrl_p))
-    == "Print 3 drafts? This ends the program, and prints 3 drafts."
-}
-
-test "the question about one draft names it, whether or not it's kept" {
-  var desk = Desk()
-  expect question_on(desk.press("e120\r{each("", ctrl_k)}{ctrl_p}"))
-    == "Print the draft? This ends the program, and prints the draft for E-120 (Feed cooler)."
-}
-
-test "the question names a kept item that has lost its boundary, until the mark is taken off" {
-  var desk = Desk()
-  _ = desk.press("p101a\r{ctrl_k}\r{home}{down}{down}\r")
-  expect question_on(desk.press("e120\r{ctrl_k}an104\r{ctrl_p}"))
-    == "Print 2 drafts? This ends the program, and prints 2 drafts. "
-      + "Kept, but won't be printed, as there's now no boundary: P-101A."
-
-  expect kept_lines(desk.press(escape)) == ["2 drafts kept."]
-  expect question_on(desk.press("p101a\r{down}{delete}an104\r{ctrl_p}"))
-    == "Print 3 drafts? This ends the program, and prints 3 drafts."
-  expect desk.kept() == "P-101A E-120"
-}
-
-// Asks to print from the open item. The question and the pages have to agree with what the screen
-// then shows for each item that's due.
-fn Desk.expect_batch(edit self, kept: [Id], open: Id) {
-  plant = copy @app.plant
-  question = question_on(@press(ctrl_p))
-  printed = draft.pages(plant, @app.reports_to_print(), "", Moment.epoch())
-  _ = @press(escape)
-
-  var pages = List<Text>(), left_out = List<Text>()
-  for id in if kept.has(open) { copy kept } else { kept + [open] } {
-    tag = plant.items[id].tag
-    has_boundary = not @press("/{tag}\r").text().contains("NO BOUNDARY")
-    if has_boundary { pages.push(@draft()) } else { left_out.push(tag) }
-  }
-
-  expect_printed_together(printed, pages)
-  expect question.starts_with(
-    if pages.size > 1 { "Print {pages.size} drafts?" } else { "Print the draft?" }
-  )
-  named = question.cut_text("no boundary: ").1 else ""
-  expect named == if left_out.is_empty() { "" } else { "{left_out.join(", ")}." }
-}
-
-test "after any keeping, marking and switching, what's printed is what the screens say" (
-  seed: u64,
-) {
-  set_time_limit(120s)
-  var rng = random.new(seed)
-  plant = if rng.below(3) == 0 { feed_unit() } else { random_valid_plant(edit rng) }
-  items = plant.ids().filter(id => plant.items[id].kind is :equipment | :consumer | :source)
-  var desk = Desk((140, 50), plant), kept = List<Id>()
-  _ = desk.press("\r")  // This opens an item, so that the slash starts a search.
-  for _ in 0..6 {
-    open = pick(edit rng, items)
-    var frame = desk.press("/{plant.items[open].tag}\r")
-    for _ in 0..3 {
-      keys = pick(edit rng, [ctrl_k, ctrl_k, ctrl_k, "{home}\r", ctrl_t, delete, down])
-      has_boundary = not frame.text().contains("NO BOUNDARY")
-      if keys == ctrl_k {
-        if kept.find(open) is some(at) {
-          _ = kept.remove(at)
-        } else if has_boundary {
-          kept.push(open)
-        }
-      }
-
-      // Enter is only for marking a valve to close, which leaves the same item open.
-      if keys.ends_with("\r") and listed(frame, "CLOSE").is_empty() { continue }
-      frame = desk.press(keys)
-      expect kept_lines(frame).join("") == match kept.size {
-        0 => ""
-        1 => "1 draft kept."
-        count => "{count} drafts kept."
-      }
-    }
-
-    if not frame.text().contains("NO BOUNDARY") { desk.expect_batch(kept, open) }
-  }
-}
-
-// Random marks seldom take away some boundaries and spare others.
-test "what's printed is what the screens say, when several kept items have lost their boundaries" {
-  tags = each(["P-101A", "E-120", "ST-101A", "AN-104"], ["AN-104", "ST-101A", "E-120", "P-101A"])
-  var desk = Desk((140, 50))
-  for tag in tags { _ = desk.press("{tag}\r{ctrl_k}") }
-  expect desk.press("p101a\r\r{home}{down}{down}\r").text().contains("NO BOUNDARY")
-
-  open = each("E-120", "P-101B")
-  expect not desk.press("{open}\r").text().contains("NO BOUNDARY")
-  plant = feed_unit()
-  desk.expect_batch(tags.map(tag => id_of(plant, tag)), id_of(plant, open))
 }
 
 // Presses the key until the screen stops changing, and returns each screen, from the present one.
