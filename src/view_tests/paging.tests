@@ -1,10 +1,11 @@
+// Reaching every row of a list that's longer than the screen.
 import random
-import ./keyboard { ctrl_p, down, end, escape, home, page_down, page_up, up }
-import ./samples { pick }
-import ./view_tests/desk { Desk, desk_for, rows_due }
-import ./view_tests/screen {
-  RowStart, listed, rows_of, says_too_small, selection, start_of, starts_on_screen,
-}
+import extra/tui
+import ../keyboard { ctrl_p, down, end, escape, home, page_down, page_up, up }
+import ../report { Role }
+import ../samples { pick }
+import ./desk { Desk, desk_for, rows_due }
+import ./screen { RowStart, listed, rows_of, says_too_small, selection, start_of, starts_on_screen }
 
 test "on a short screen, the arrows reach every row" {
   var desk = Desk((110, 12))
