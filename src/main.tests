@@ -212,3 +212,32 @@ test "an offered valve that no other page closes isn't warned of" {
   expect pages.map(page => lines_on_others(page))
     == [["Printed with: E-120"], ["Printed with: P-101A"]]
 }
+
+test "a page's warnings are in the order of the other pages" {
+  pages = pages_after(["v121\r{ctrl_k}p101b\r{ctrl_k}e120\r{ctrl_p}y"])
+  expect pages.map(page => lines_on_others(page)) == [
+    ["Printed with: P-101B, E-120"],
+    ["Printed with: V-121, E-120"],
+    ["Printed with: V-121, P-101B", "Don't open V-122 while V-121 is isolated.", bypass_warning],
+  ]
+}
+
+test "an offered valve that's another page's own item isn't warned of" {
+  pages = pages_after(["v122\r{ctrl_k}e120\r{ctrl_p}y"])
+  expect lines_on_others(pages[1]) == ["Printed with: V-122"]
+  expect tags_under(pages[1], "Could be opened").join(" ") == "V-122"
+}
+
+test "a page has the other jobs, then its own warning of a leak, then the positions and valves" {
+  file = samples.feed_unit_file.replace(`"Cooler inlet"`, `"Cooler inlet, leak-tested"`)
+  Fs.files["unit.plant"] = copy file.bytes
+  pages = pages_after(["v104{ctrl_t}", escape, "p101a\r{ctrl_k}e120\r{ctrl_p}y"])
+  due = [
+    "Printed with: P-101A",
+    "1 valve to close has a description that mentions a leak.",
+    "Positions to confirm first (1)",
+    "Valves to close (2)",
+  ]
+  expect pages[1].lines().filter(line => due.has(line)) == due
+  expect not pages[0].contains("leak")
+}

@@ -2,7 +2,7 @@
 import ../keyboard { ctrl_k, ctrl_t, down, end, escape }
 import ../report { no_drain_warning }
 import ./desk { Desk, desk_for }
-import ./screen { help_of, rows_of, rows_on_screen, selection }
+import ./screen { help_of, listed, rows_of, rows_on_screen, selection }
 
 test "opening a pump shows its valves, its drains and what else is lost" {
   var desk = Desk()
@@ -46,6 +46,17 @@ test "a sound valve that's inside is shown as a trap for pressure, and not as on
   var desk = desk_for(file, (80, 24))
   expect rows_on_screen(desk.press("p\r"))
     == ["CLOSE IN between S and J", "INSIDE RECYCLE can trap pressure if closed"]
+}
+
+test "a drain that's opened is listed as a drain, and Enter does nothing on its own row" {
+  var desk = Desk()
+  frame = desk.press("d120\r{down}{down}")
+  expect listed(frame, "CLOSE") == "V-120 V-121"
+  expect listed(frame, "DRAIN") == "D-120" and listed(frame, "INSIDE") == "E-120"
+  expect selection(frame).starts_with("DRAIN D-120 ") and rows_of(frame).last() == "Route: D-120"
+
+  after = desk.press("\r")
+  expect after.text() == frame.text() and selection(after) == selection(frame)
 }
 
 test "an item in the list can be opened in turn, and Esc retraces the steps" {

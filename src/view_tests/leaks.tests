@@ -1,5 +1,5 @@
 // Marking a valve as leaking, and the warning of a description that mentions a leak.
-import ../keyboard { delete, down, end, home }
+import ../keyboard { delete, down, end, escape, home }
 import ../paper { rows_in_draft }
 import ../samples { described_leaks_file }
 import ./desk { Desk, desk_for }
@@ -29,6 +29,15 @@ test "a mark holds for other equipment too" {
   var desk = Desk()
   frame = desk.press("an104\r\r/p101a\r")
   expect listed(frame, "CLOSE") == "V-101 V-103 V-102" and listed(frame, "LEAKING") == "V-104"
+}
+
+test "going back to an item shows a mark that was made since, with the row that was opened" {
+  var desk = Desk()
+  expect desk.press("p101a\r{end}\r\r").text().contains("V-104 is marked as leaking")
+  frame = desk.press(escape)
+  expect listed(frame, "CLOSE") == "V-101 V-103 V-102"
+  expect rows_of(frame)[0].ends_with("Nothing outside loses flow.")
+  expect selection(frame) == "INSIDE AN-104 Sample analyzer"
 }
 
 test "a leak in the plant file can't be unmarked" {

@@ -33,6 +33,18 @@ fn Desk.rows_missed(self, screens: [tui.Frame]) -> List<RowStart> {
   due.filter(row => not seen.has(row))
 }
 
+test "Page Down selects the last row in view, and Page Up selects the first" {
+  var desk = Desk((100, 16))
+  _ = desk.press("p101a\r")
+  expect selection(desk.press(page_down)).starts_with("INSIDE NRV-101A ")
+  last = desk.press(page_down)
+  expect selection(last).starts_with("NO SUPPLY AN-104 ")
+
+  again = desk.press(page_down)
+  expect again.text() == last.text() and selection(again) == selection(last)
+  expect selection(desk.press(page_up)).starts_with("CLOSE V-103 ")
+}
+
 test "paging either way shows every valve and consumer, where only some rows wrap" {
   var file = "source S\nvalve M\nequipment H\npipe S -> M -> H\n"
   for n in 1..=30 {

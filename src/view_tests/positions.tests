@@ -1,7 +1,7 @@
 // Switching valves with Ctrl-T, on an item's screen and in the search.
 import ../keyboard { ctrl_p, ctrl_t, delete, down, end, escape, home }
 import ../paper { ticked }
-import ./desk { Desk }
+import ./desk { Desk, desk_for }
 import ./screen { listed, rows_of, rows_on_screen, selection }
 
 test "a valve that's closed today is still one to close, and the losses start from there" {
@@ -102,4 +102,22 @@ test "in the search, Ctrl-T switches no other kind of item, and needs a match" {
   expect rows_of(desk.press("d111{ctrl_t}")).last() == "D-111 isn't an isolating valve."
   expect rows_of(desk.press("z{ctrl_t}")) == ["Find: d111z", "Nothing matches."]
   expect desk.app.switched.is_empty()
+}
+
+test "what's behind a closed valve loses its supply only if that valve is open today" {
+  file = """
+    source S
+    valve V1
+    equipment P
+    valve V2
+    valve V3 closed
+    consumer C
+    pipe S -> V1 -> P -> V2 -> V3 -> C
+    """
+  expect rows_of(desk_for(file).press("p\r"))[0].ends_with("Nothing outside loses flow.")
+
+  var desk = desk_for(file)
+  _ = desk.press("v3{ctrl_t}{escape}")
+  expect rows_on_screen(desk.press("p\r"))[2..]
+    == ["NO SUPPLY C", "TODAY V3 normally closed; open today"]
 }

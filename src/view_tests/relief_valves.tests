@@ -1,6 +1,6 @@
 // One-way valves that are recorded as closed.
-import ../keyboard { ctrl_p, ctrl_t }
-import ../samples { relief_file }
+import ../keyboard { ctrl_p, ctrl_t, down }
+import ../samples { job_for, relief_file }
 import ./desk { desk_for }
 import ./screen { listed, rows_of, rows_on_screen, selection }
 
@@ -54,4 +54,26 @@ test "a relief valve is no boundary, so a path through it is open" {
   expect listed(frame, "OPEN PATH") == "O2 RV P"
     and frame.text().contains("no draft can be printed")
   expect rows_on_screen(frame)[1] == "OPEN PATH RV normally closed; one-way, so it doesn't count"
+}
+
+test "a relief valve inside the section can trap pressure, and is neither switched nor marked" {
+  var desk = desk_for("""
+    source S
+    valve V1
+    equipment P
+    valve V2
+    valve V3
+    outlet O1
+    outlet O2
+    one-way RV closed
+    pipe S -> V1 -> P -> V2 -> O1
+    pipe P -> RV -> V3 -> O2
+    """)
+  frame = desk.press("p\r{down.repeat(3)}")
+  expect listed(frame, "CLOSE") == "V1 V2 V3" and listed(frame, "NO SUPPLY") == "O1"
+  expect selection(frame) == "INSIDE RV normally closed; one-way; can trap pressure"
+  expect rows_of(desk.press(ctrl_t)).last() == "RV isn't an isolating valve."
+
+  _ = desk.press("\r")
+  expect desk.report().job == job_for(desk.app.plant, "RV") and desk.app.switched.is_empty()
 }
