@@ -144,6 +144,14 @@ fn description_cell(item: Item, is_switched: Bool) {
 
 fn report_screen(edit app: App, report: Report) {
   title = app.plant.items[report.job.target].title()
+  is_row_shown = report_panel(edit app, report, title)
+  if not is_row_shown { too_small_cover(app, report) }
+  report_keys(edit app, report, is_row_shown)
+  if app.printing is :asking(_) | :declined { print_dialog(edit app, title) }
+}
+
+// Returns whether the selected row is in view.
+fn report_panel(edit app: App, report: Report, title: Str) -> Bool {
   var is_row_shown = false
   ui.component("{report.job.target}", () => ui.panel(title, padding: (1, 0), () => {
     verdict(report)
@@ -155,8 +163,11 @@ fn report_screen(edit app: App, report: Report) {
     if not app.notice.is_empty() { ui.text(app.notice, style: caution) }
   }))
 
-  if not is_row_shown { too_small_cover(app, report) }
+  is_row_shown
+}
 
+// The keys of an item's screen, in the order of the help line. The list has its own for moving.
+fn report_keys(edit app: App, report: Report, is_row_shown: Bool) {
   if app.opening() is some(opening) {
     help = if opening is :mark_leak(_) { "mark leak" } else { "open" }
     if ui.is_pressed(:enter, help: help) { app.open_selection() }
@@ -183,8 +194,6 @@ fn report_screen(edit app: App, report: Report) {
     app.new_search(start_of_search(event) else return false)
     true
   })
-
-  if app.printing is :asking(_) | :declined { print_dialog(edit app, title) }
 }
 
 fn keep_help(app: App, report: Report) -> Str {
@@ -345,6 +354,9 @@ fn row_list(edit app: App, report: Report, width: Size, height: Size) -> Bool {
 // The list's own paging moves by as many rows as are in view, which skips some if the next ones are
 // taller. This selects the row at the near edge, which may be cut off, and takes it to the far
 // edge. So the pages meet, whatever the heights turn out to be.
+//
+// This relies on `ui.scroll_to` scrolling a `table_list`, though it's documented only for a
+// `scroll_list`. If a later term_ui stops doing so, the tests in view_tests/paging.tests will fail.
 fn paging(edit app: App, count: Size, is_row_shown: Bool) {
   at = app.selected_row
   (first, end) = if is_row_shown { ui.visible_items("rows") } else { (at, at + 1) }
