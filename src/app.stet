@@ -1,6 +1,7 @@
 // The state of the interface, and what the operator can do to it. It knows nothing of the screen.
 //
 // The state is copied at each key press, so whatever grows with the plant is Frozen.
+import ./cursor { Cursor }
 import ./isolation { Job }
 import ./plant { Id, Plant }
 import ./report { Report, Row }
@@ -21,10 +22,7 @@ pub type App {
   pub selected_match: Size = 0,
   // The item that's open. While there's none, the screen shows the search.
   pub readonly report: Frozen<Report>? = none,
-  pub selected_row: Size = 0,
-  // Whether the operator has moved the selection since the list or the terminal's size last
-  // changed.
-  pub is_browsing: Bool = false,
+  pub cursor: Cursor = Cursor(0),
   // The items that were open on the way to this one, the latest last.
   trail: List<Id> = [],
   // A valve leaks whichever item is open, so these last until the operator unmarks them.
@@ -84,7 +82,7 @@ pub fn App.open_match(edit self) {
 }
 
 pub fn App.selection(self) -> Row? {
-  if @report is some(report) { report.rows.get(@selected_row) } else { none }
+  if @report is some(report) { report.rows.get(@cursor.row) } else { none }
 }
 
 // The item that Enter or Delete would act on.
@@ -184,7 +182,7 @@ pub fn App.switch_selection(edit self) {
   if shown is some(target) and selection is some(row) {
     @show(target)
     @select(id)
-    if @report is some(report) and report.rows.find(row) is some(at) { @selected_row = at }
+    if @report is some(report) and report.rows.find(row) is some(at) { @cursor = Cursor(at) }
   }
 
   is_closed = item.is_closed != @switched.has(id)
@@ -285,14 +283,13 @@ fn App.report_on(self, target: Id) -> Frozen<Report> {
 
 fn App.show(edit self, target: Id) {
   @report = @report_on(target)
-  @selected_row = 0
-  @is_browsing = false
+  @cursor = Cursor(0)
   @notice.clear()
 }
 
 // Selects the item's first row, if it has one.
 fn App.select(edit self, id: Id) {
   if @report is some(report) and report.rows.find_where(row => row.item == id) is some(at) {
-    @selected_row = at
+    @cursor = Cursor(at)
   }
 }

@@ -2,6 +2,7 @@
 import extra/term_ui as ui
 import extra/tui { Style }
 import ./app { App, Question }
+import ./cursor { Cursor }
 import ./plant { Item }
 import ./report { Report, Role, no_drain_warning }
 
@@ -71,7 +72,7 @@ pub fn show(edit app: App) {
   }
 
   ui.with_size((columns, rows) => {
-    if ui.has_changed("size", "{columns}x{rows}") { app.is_browsing = false }
+    if ui.has_changed("size", "{columns}x{rows}") { app.cursor.after_resize() }
 
     opened = copy app.report
     if opened is some(report) { report_screen(edit app, report) } else { search_screen(edit app) }
@@ -105,14 +106,14 @@ fn search_screen(edit app: App) {
   }
 }
 
-// Returns whether the selected match is in view, with the whole of its tag.
+// Returns whether the selected match is in view.
 fn match_list(edit app: App, height: Size) -> Bool {
   if app.matches.is_empty() {
     ui.label("Nothing matches.", style: dim)
     return false
   }
 
-  var is_tag_whole = false
+  var is_row_shown = false
   app.selected_match = ui.table_list(
     "matches",
     match_columns,
@@ -123,14 +124,14 @@ fn match_list(edit app: App, height: Size) -> Bool {
       id = app.matches[row]
       item = app.plant.items[id]
       match column {
-        0 => if tag_cell(item.tag) and row == app.selected_match { is_tag_whole = true }
+        0 => if tag_cell(item.tag, height) and row == app.selected_match { is_row_shown = true }
         1 => ui.label(item.kind.word)
         else => description_cell(item, app.switched.has(id))
       }
     },
   )
 
-  is_tag_whole and height > 1  // The first line has the columns' titles.
+  is_row_shown
 }
 
 // A valve's position comes first, so that a long description can't push it off the line.
@@ -181,9 +182,7 @@ fn report_keys(edit app: App, report: Report, is_row_shown: Bool) {
 
   if ui.is_pressed(:char('k'), mods: :ctrl, help: keep_help(app, report)) {
     app.keep_or_take_back()
-
-    // If what this says takes the row's room, it wasn't the arrows that hid it.
-    if is_row_shown { app.is_browsing = false }
+    app.cursor.after_keeping(is_row_shown)
   }
 
   print_help = if report.outcome is :enclosed(_) { "print" } else { "" }
@@ -201,6 +200,19 @@ fn keep_help(app: App, report: Report) -> Str {
   if report.outcome is :enclosed(_) { "keep" } else { "" }
 }
 
+// Draws a row's tag, in either list, and returns whether there's room for that row. That takes the
+// whole of the tag, and a line below the columns' titles.
+fn tag_cell(tag: Str, list_height: Size) -> Bool {
+  needed = tui.display_width(tag)
+  var fits = false
+  ui.with_size(width: :at_most(needed + 1), height: :fixed(1), (width, _) => {
+    ui.label(tag, style: bold)
+    fits = width >= needed
+  })
+
+  fits and list_height > 1
+}
+
 // This covers the item's screen, and takes the keys that would act on its list. The screen is still
 // laid out underneath, help line and all, which tells when there's room again, and keeps the list
 // scrolled as it was.
@@ -216,9 +228,8 @@ fn too_small_cover(app: App, report: Report) {
     ui.text(lines.join("\n"), style: caution)
     ui.on_event(event => match event {
       :key(:enter | :delete, _) | :key(:char('t'), :ctrl) => true
-      // A long route or tag can hide just one row, and whoever moved to it has to be able to move
-      // on.
-      :key(:up | :down | :page_up | :page_down | :home | :end, _) | :mouse(_) => not app.is_browsing
+      :key(:up | :down | :page_up | :page_down | :home | :end, _) | :mouse(_) =>
+        not app.cursor.may_move(is_row_shown: false)
       else => false
     })
   })
@@ -321,31 +332,29 @@ fn kept_count(app: App) {
   ui.text("{app.kept.size.with_noun("draft", "drafts")} kept.", style: bold)
 }
 
-// Returns whether the selected row is in view, with the whole of its tag.
+// Returns whether the selected row is in view.
 fn row_list(edit app: App, report: Report, width: Size, height: Size) -> Bool {
-  var is_tag_whole = false
+  var is_row_shown = false
   selected = ui.table_list(
     "rows",
     row_columns(app, report, width),
     report.rows.size,
-    app.selected_row,
+    app.cursor.row,
     (at, column) => {
       row = report.rows[at]
       item = app.plant.items[row.item]
       match column {
         0 => ui.label("{row.role.label} ", style: style_of(row.role))
-        1 => if tag_cell(item.tag) and at == app.selected_row { is_tag_whole = true }
+        1 => if tag_cell(item.tag, height) and at == app.cursor.row { is_row_shown = true }
         2 => ui.text(item.description)
         else => ui.text(report.note(app.plant, row))
       }
     },
   )
 
-  if selected != app.selected_row { app.is_browsing = true }
-  app.selected_row = selected
-  is_row_shown = is_tag_whole and height > 1  // The first line has the columns' titles.
-  if app.printing is :not_asked and (is_row_shown or app.is_browsing) {
-    paging(edit app, report.rows.size, is_row_shown)
+  app.cursor.move_to(selected)
+  if app.printing is :not_asked and app.cursor.may_move(is_row_shown) {
+    paging(edit app.cursor, report.rows.size, is_row_shown)
   }
 
   is_row_shown
@@ -357,37 +366,23 @@ fn row_list(edit app: App, report: Report, width: Size, height: Size) -> Bool {
 //
 // This relies on `ui.scroll_to` scrolling a `table_list`, though it's documented only for a
 // `scroll_list`. If a later term_ui stops doing so, the tests in view_tests/paging.tests will fail.
-fn paging(edit app: App, count: Size, is_row_shown: Bool) {
-  at = app.selected_row
-  (first, end) = if is_row_shown { ui.visible_items("rows") } else { (at, at + 1) }
+fn paging(edit cursor: Cursor, count: Size, is_row_shown: Bool) {
+  (first, end) = if is_row_shown { ui.visible_items("rows") } else { (cursor.row, cursor.row + 1) }
   ui.intercept_keys(event => {
     match event {
       :key(:page_down, :plain) => {
-        app.selected_row = min(max(end - 1, first + 1), count - 1)
-        ui.scroll_to("rows", app.selected_row)
+        cursor.move_to(min(max(end - 1, first + 1), count - 1))
+        ui.scroll_to("rows", cursor.row)
       }
       :key(:page_up, :plain) => {
-        app.selected_row = max(min(first, end - 2), 0)
+        cursor.move_to(max(min(first, end - 2), 0))
         ui.scroll_to("rows", 0)  // The list then scrolls just far enough to show the selection.
       }
       else => return false
     }
 
-    if app.selected_row != at { app.is_browsing = true }
     true
   })
-}
-
-// Returns whether the tag fits.
-fn tag_cell(tag: Str) -> Bool {
-  needed = tui.display_width(tag)
-  var fits = false
-  ui.with_size(width: :at_most(needed + 1), height: :fixed(1), (width, _) => {
-    ui.label(tag, style: bold)
-    fits = width >= needed
-  })
-
-  fits
 }
 
 // Shows how the pipes lead to the selected row, to be followed on a drawing.

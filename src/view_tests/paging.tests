@@ -19,9 +19,9 @@ test "on a short screen, the arrows reach every row" {
 fn Desk.screens_by(edit self, key: Str) -> List<tui.Frame> {
   var screens: List<tui.Frame> = [@press("")]
   loop {
-    before = (screens[screens.size - 1].text(), @app.selected_row, @app.selected_match)
+    before = (screens[screens.size - 1].text(), @app.cursor.row, @app.selected_match)
     next = @press(key)
-    if (next.text(), @app.selected_row, @app.selected_match) == before { return screens }
+    if (next.text(), @app.cursor.row, @app.selected_match) == before { return screens }
     screens.push(next)
   }
 }
@@ -114,12 +114,12 @@ test "paging to either end shows the whole of every row on the way, however they
   _ = desk.press("h0\r{pick(edit rng, ["", down.repeat(9), end, "{end}{up.repeat(9)}"])}")
   count = desk.report().rows.size
   for key in pick(edit rng, [[page_down, page_up], [page_up, page_down]]) {
-    start = desk.app.selected_row
+    start = desk.app.cursor.row
     screens = desk.screens_by(key).map(frame => desk.whole_rows(frame))
     seen = screens.flat_map(rows => rows)
     (low, high) = if key == page_down { (start, count - 1) } else { (0, start) }
     for at in low..=high { expect seen.has(at) }
-    expect desk.app.selected_row == if key == page_down { high } else { low }
+    expect desk.app.cursor.row == if key == page_down { high } else { low }
 
     // Pages may overlap, but before the last two, not so much that rows are seen twice on average.
     repeated = screens[..max(screens.size - 2, 0)].flat_map(rows => rows)
@@ -148,7 +148,7 @@ test "paging is the same if its keys come all at once, and does nothing at the q
   for key in keys { _ = slow.press(key) }
   _ = quick.press("p101a\r{down}\r{home}{keys.join("")}{ctrl_p}{each(page_down, page_up)}")
   expect quick.press(escape).text() == slow.press("").text()
-  expect quick.app.selected_row == slow.app.selected_row
+  expect quick.app.cursor.row == slow.app.cursor.row
 }
 
 test "paging through the search shows every match" {

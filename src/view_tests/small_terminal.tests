@@ -39,7 +39,7 @@ fn Desk.expect_no_blind_keys(edit self) {
   before = copy @app
   for keys in ["\r", delete, ctrl_t] {
     expect says_too_small(@press(keys))
-    expect @app.report?.job == before.report?.job and @app.selected_row == before.selected_row
+    expect @app.report?.job == before.report?.job and @app.cursor.row == before.cursor.row
     expect @app.switched == before.switched and @app.notice == before.notice
   }
 }
