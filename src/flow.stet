@@ -26,56 +26,95 @@ pub fn losses(plant: Plant, closed: [Id], section: Section) -> Losses {
   claim every id in result.unsupplied { id < plant.items.size }
   claim every id in result.dead_headed { stays_supplied(plant, closed, section, id) }
 
-  closed_after = closed + section.boundary
-  sources = plant.ids().filter(id => plant.items[id].kind is :source)
-  is_fed_now = reach(plant, closed, :downstream, sources)
-  is_fed_after = reach(plant, closed_after, :downstream, sources)
+  is_fed_now = fed(plant, closed)
+  is_fed_after = fed(plant, closed + section.boundary)
 
-  destinations = plant.ids().filter(id => plant.items[id].kind.takes_flow)
-  leads_to_boundary = reach(plant, closed, :upstream, section.boundary)
-  has_way_out_after = reach(plant, closed_after, :upstream, destinations)
-
-  // Along two-way pipes, the way in passes for a way out, so look for new dead ends as well.
-  was_on_through_route = through_routes(plant, closed)
-  is_on_through_route = through_routes(plant, closed_after)
-
-  // That ignores the arrows, so also ask whether flow could still pass. Until the boundary is
-  // closed, whatever gets to it counts as flow, even if it only fills a vessel.
-  could_pass = can_pass(plant, is_fed_now, closed, destinations + section.boundary)
-  can_pass_after = can_pass(plant, is_fed_after, closed_after, destinations)
+  // Any one of these three leaves an item with no way out.
+  is_blocked = blocked(plant, closed, section.boundary)
+  is_new_dead_end = new_dead_ends(plant, closed, section.boundary)
+  is_stopped = stopped(plant, closed, section.boundary, is_fed_now, is_fed_after)
 
   inside = Set.of(section.inside)
   others = plant.ids().filter(id => not plant.items[id].kind.is_fitting and not inside.has(id))
-
-  // Each list and each set of flags means what the rules below say.
-  prove every id in 0..plant.items.size { sources.has(id) == (plant.items[id].kind is :source) }
-  prove every id in 0..plant.items.size {
-    destinations.has(id) == (plant.items[id].kind is :source | :outlet | :consumer)
-  }
-
   prove every id in 0..plant.items.size { others.has(id) == is_served_outside(plant, section, id) }
-  prove every id in 0..plant.items.size { is_fed_now[id] == is_supplied(plant, closed, id) }
-  prove every id in 0..plant.items.size { is_fed_after[id] == is_supplied(plant, closed_after, id) }
-
-  prove every id in 0..plant.items.size {
-    has_way_out_after[id] == has_way_out(plant, closed_after, id)
-  }
-
-  prove every id in 0..plant.items.size {
-    if loses_way_out(plant, closed, section, id) { leads_to_boundary[id] }
-  } by {
-    a_lost_way_out_met_a_shut_valve(plant, closed, section.boundary, id)
-  }
 
   Losses {
     unsupplied: others.filter(id => is_fed_now[id] and not is_fed_after[id]),
     dead_headed: others.filter(id => {
-      is_blocked = leads_to_boundary[id] and not has_way_out_after[id]
-      is_new_dead_end = was_on_through_route[id] and not is_on_through_route[id]
-      is_stopped = could_pass[id] and not can_pass_after[id]
-      is_fed_after[id] and (is_blocked or is_new_dead_end or is_stopped)
+      is_fed_after[id] and (is_blocked[id] or is_new_dead_end[id] or is_stopped[id])
     }),
   }
+}
+
+// Flags each item that a source feeds.
+fn fed(plant: Plant, shut: [Id]) -> List<Bool> {
+  claim result.size == plant.items.size
+  claim every id in 0..plant.items.size { result[id] == is_supplied(plant, shut, id) }
+
+  sources = plant.ids().filter(id => plant.items[id].kind is :source)
+  prove every id in 0..plant.items.size { sources.has(id) == (plant.items[id].kind is :source) }
+
+  reach(plant, shut, :downstream, sources)
+}
+
+// The items that give whatever feeds them a way out.
+fn destinations(plant: Plant) -> List<Id> {
+  claim every id in 0..plant.items.size {
+    result.has(id) == (plant.items[id].kind is :source | :outlet | :consumer)
+  }
+
+  plant.ids().filter(id => plant.items[id].kind.takes_flow)
+}
+
+// The first reason: the item feeds the boundary, and its arrows would then lead to no destination.
+fn blocked(plant: Plant, closed: [Id], boundary: [Id]) -> List<Bool> {
+  claim result.size == plant.items.size
+  claim every id in 0..plant.items.size {
+    if has_way_out(plant, closed, id) and not has_way_out(plant, closed + boundary, id) {
+      result[id]
+    }
+  }
+
+  leads_to_boundary = reach(plant, closed, :upstream, boundary)
+  has_way_out_after = reach(plant, closed + boundary, :upstream, destinations(plant))
+
+  prove every id in 0..plant.items.size {
+    has_way_out_after[id] == has_way_out(plant, closed + boundary, id)
+  }
+
+  prove every id in 0..plant.items.size {
+    if has_way_out(plant, closed, id) and not has_way_out_after[id] { leads_to_boundary[id] }
+  } by {
+    a_lost_way_out_met_a_shut_valve(plant, closed, boundary, id)
+  }
+
+  List.filled_by(plant.items.size, id => leads_to_boundary[id] and not has_way_out_after[id])
+}
+
+// The second reason: the item would be left in a dead end. The first misses this along two-way
+// pipes, where the way in passes for a way out.
+fn new_dead_ends(plant: Plant, closed: [Id], boundary: [Id]) -> List<Bool> {
+  is_through_now = through_routes(plant, closed)
+  is_through_after = through_routes(plant, closed + boundary)
+  List.filled_by(plant.items.size, id => is_through_now[id] and not is_through_after[id])
+}
+
+// The third reason: flow could no longer pass through the item. The second misses this where only
+// the arrows stop it.
+fn stopped(
+  plant: Plant,
+  closed: [Id],
+  boundary: [Id],
+  is_fed_now: [Bool],
+  is_fed_after: [Bool],
+) -> List<Bool> {
+  exits = destinations(plant)
+
+  // Until the boundary is closed, whatever gets to it counts as flow, even if it only fills a
+  // vessel.
+  can_pass_now = can_pass(plant, is_fed_now, closed, exits + boundary)
+  can_pass_after = can_pass(plant, is_fed_after, closed + boundary, exits)
+  List.filled_by(plant.items.size, id => can_pass_now[id] and not can_pass_after[id])
 }
 
 // Flags the sources, outlets and consumers, and each item that has two separate ways to get to

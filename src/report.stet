@@ -193,8 +193,9 @@ spec fn lists_path(path: [Id], rows: [Row]) -> Bool {
     and every at, row in rows { row.role is :open_path and row.item == path[at] }
 }
 
-// Every row that's due is there. The only others are for new dead ends, which are only tested, and
-// for positions, which have their own rule.
+// Every row that's due is there. The only others are for positions, which have their own rule, and
+// for more items that stay fed but have no way out. Which of those `flow.losses` adds, for any of
+// its three reasons, is only tested.
 spec fn lists_section(plant: Plant, job: Job, closed: [Id], section: Section, rows: [Row]) -> Bool {
   (every row: Row {
     if is_due(plant, job, closed, section, row) { rows.has(row) }
