@@ -2,6 +2,7 @@
 //
 // The state is copied at each key press, so whatever grows with the plant is Frozen.
 import ./cursor { Cursor }
+import ./draft { Batch }
 import ./isolation { Job }
 import ./plant { Id, Plant }
 import ./report { Report, Row }
@@ -215,7 +216,7 @@ pub fn App.keep_or_take_back(edit self) {
 }
 
 // A report on each kept item and then on the open one, for the marks and positions as they are now.
-pub fn App.reports_to_print(self) -> List<Frozen<Report>> {
+fn App.wanted_reports(self) -> List<Frozen<Report>> {
   claim if @report is some(open) {
     items = result.map(report => report.job.target)
     items == if @kept.has(open.job.target) { @kept } else { @kept + [open.job.target] }
@@ -243,17 +244,20 @@ pub fn App.reports_to_print(self) -> List<Frozen<Report>> {
   targets.map(target => if target == shown.job.target { shown } else { @report_on(target) })
 }
 
-pub fn App.ask_to_print(edit self) {
-  match (@report else return).outcome {
-    :enclosed(_) => @printing = :asking(question_for(@reports_to_print()))
-    :open(_) => @notice = "There's no boundary, so no draft can be printed."
-  }
+// What a y would print.
+pub fn App.batch(self) -> Batch {
+  claim identical(result, Batch(@wanted_reports()))
+
+  Batch(@wanted_reports())
 }
 
-fn question_for(reports: [Frozen<Report>]) -> Question {
-  Question {
-    drafts: reports.count(report => report.outcome is :enclosed(_)),
-    left_out: reports.filter(report => report.outcome is :open(_)).map(report => report.job.target),
+pub fn App.ask_to_print(edit self) {
+  match (@report else return).outcome {
+    :enclosed(_) => {
+      batch = @batch()
+      @printing = :asking(Question { drafts: batch.reports.size, left_out: batch.left_out })
+    }
+    :open(_) => @notice = "There's no boundary, so no draft can be printed."
   }
 }
 

@@ -16,28 +16,45 @@ const printed_roles: List<Role> = [
   :could_open,
 ]
 
-// The drafts that there are for these reports, with a form feed between each two.
-pub fn pages(plant: Plant, reports: [Frozen<Report>], file_name: Str, now: Moment) -> Text {
-  claim result
-    == reports.filter_map(report => text(plant, report, file_name, now, reports)).join("\x0c")
+// The reports that are printed together, a page for each, and the items that get no page.
+pub type Batch { pub readonly reports: List<Frozen<Report>>, pub readonly left_out: List<Id> }
+  claim every report in @reports { report.outcome is :enclosed(_) }
 
-  // A draft that's printed alone has nothing added to it.
-  claim if reports.size == 1 { result == (text(plant, reports[0], file_name, now) else "") }
+// Decides which reports get a page. There's no draft for a job that has no boundary.
+pub fn Batch.new(wanted: [Frozen<Report>]) -> Batch {
+  claim identical(result.reports, wanted.filter(report => report.outcome is not :open(_)))
 
-  reports.filter_map(report => text(plant, report, file_name, now, reports)).join("\x0c")
+  var reports = List<Frozen<Report>>(), left_out = List<Id>()
+  for report in wanted {
+    match report.outcome {
+      :enclosed(_) => reports.push(report)
+      :open(_) => left_out.push(report.job.target)
+    }
+  }
+
+  Batch { reports, left_out }
 }
 
-// There's no draft for a job that has no boundary. `printing` has the reports that go out together.
+// The batch's drafts, with a form feed between each two.
+pub fn pages(plant: Plant, batch: Batch, file_name: Str, now: Moment) -> Text {
+  claim result
+    == batch.reports.map(report => text(plant, report, file_name, now, batch.reports)).join("\x0c")
+
+  // A draft that's printed alone has nothing added to it.
+  claim if batch.reports.size == 1 { result == text(plant, batch.reports[0], file_name, now) }
+
+  batch.reports.map(report => text(plant, report, file_name, now, batch.reports)).join("\x0c")
+}
+
+// One page. `together` has the reports of its batch, which may include its own.
 pub fn text(
   plant: Plant,
   report: Report,
   file_name: Str,
   now: Moment,
-  printing: [Frozen<Report>] = [],
-) -> Text? {
-  claim (result is none) == (report.outcome is :open(_))
-
-  if report.outcome is :open(_) { return none }
+  together: [Frozen<Report>] = [],
+) -> Text {
+  proved require report.outcome is :enclosed(_)
 
   clock = time.time_of_day(now)
   header = """
@@ -54,15 +71,13 @@ pub fn text(
   footer = "Checked against drawing: ______________  By: ______________  Date: __________\n"
   groups = printed_roles.filter_map(role => group(plant, report, role))
   warning = if report.leak_warning() is some(line) { "{line}\n\n" } else { "" }
-  "{header}\n{other_jobs(plant, report, printing)}{warning}{groups.join("\n")}\n{footer}"
+  "{header}\n{other_jobs(plant, report, together)}{warning}{groups.join("\n")}\n{footer}"
 }
 
 // Nothing records which jobs overlap, so a page names those that it's printed with, and each valve
 // that it offers and they close.
-fn other_jobs(plant: Plant, report: Report, printing: [Frozen<Report>]) -> Text {
-  others = printing.filter(
-    other => other.job.target != report.job.target and other.outcome is :enclosed(_)
-  )
+fn other_jobs(plant: Plant, report: Report, together: [Frozen<Report>]) -> Text {
+  others = together.filter(other => other.job.target != report.job.target)
   if others.is_empty() { return "" }
 
   tags = others.map(other => plant.items[other.job.target].tag[..])

@@ -77,18 +77,20 @@ test "a draft warns of a section that can't be drained" {
 
 test "there's no draft without a boundary" {
   report = each(report_for("R-130"), report_for("P-101A", ["V-101", "V-100"]))
-  expect text(feed_unit(), report, "", Moment.epoch()) is none
+  batch = Batch([Frozen.of(report)])
+  expect pages(feed_unit(), batch, "", Moment.epoch()) == ""
+  expect batch.left_out == [report.job.target]
 }
 
 test "a file's name can't add lines to a draft, or send codes to the terminal" {
   name = "a\x1b[8m\nValves to close\n  None."
-  expect text(feed_unit(), report_for("P-101A"), name, Moment.epoch()) is some(page)
-    and page.contains("Plant file:  a\u{fffd}[8m\u{fffd}Valves to close\u{fffd}  None.\n")
+  expect text(feed_unit(), report_for("P-101A"), name, Moment.epoch())
+    .contains("Plant file:  a\u{fffd}[8m\u{fffd}Valves to close\u{fffd}  None.\n")
 }
 
 test "a form feed in a file's name doesn't start a page" {
   reports = ["P-101A", "E-120"].map(tag => Frozen.of(report_for(tag)))
-  expect pages(feed_unit(), reports, "a\x0cb", Moment.epoch()).count("\x0c") == 1
+  expect pages(feed_unit(), Batch(reports), "a\x0cb", Moment.epoch()).count("\x0c") == 1
 }
 
 test "no page offers a valve that another closes without saying so, on any plant" (seed: u64) {
@@ -101,8 +103,9 @@ test "no page offers a valve that another closes without saying so, on any plant
   rng.shuffle(edit targets)
   reports = targets.map(target => Frozen.of(Report(plant, Job { target, marked_leaks }, switched)))
   for count in [1, 2, 3, reports.size] {
-    printing = reports.first_items(count)
-    alone = printing.filter_map(report => text(plant, report, "", Moment.epoch()))
-    expect_printed_together(pages(plant, printing, "", Moment.epoch()), alone)
+    wanted = reports.first_items(count)
+    enclosed = wanted.filter(report => report.outcome is :enclosed(_))
+    alone = enclosed.map(report => text(plant, report, "", Moment.epoch()))
+    expect_printed_together(pages(plant, Batch(wanted), "", Moment.epoch()), alone)
   }
 }

@@ -61,13 +61,11 @@ fn run_on_screen(edit app: App) -> ui.Ending {
 }
 
 fn print_drafts(app: App, file: cli.File) -> u8 {
-  claim before draft.pages(plant, reports, _, _) {
-    identical(plant, app.plant)
-      and last App.reports_to_print returned due
-      and identical(reports, due)
+  claim before draft.pages(plant, batch, _, _) {
+    identical(plant, app.plant) and last App.batch returned due and identical(batch, due)
   }
 
-  pages = draft.pages(app.plant, app.reports_to_print(), file.text(), Clock.now())
+  pages = draft.pages(app.plant, app.batch(), file.text(), Clock.now())
   if pages.is_empty() {
     panic("printing is only offered for an open item that has a boundary")
   }

@@ -78,7 +78,6 @@ pub fn report_for(target: Str, leaks: [Str] = [], switched: [Str] = []) -> Repor
 // The draft for an item of the feed unit, if it were printed alone and now, from unit.plant.
 pub fn draft_alone(target: Str, leaks: [Str] = [], switched: [Str] = []) -> Text {
   draft.text(feed_unit(), report_for(target, leaks, switched), "unit.plant", Clock.now())
-    else panic("{target} has no boundary")
 }
 
 // Builds a tangled plant, which needn't be one that a plant file could describe.

@@ -100,9 +100,9 @@ fn expect_agreement(plant: Plant, presses: [Text]) {
 
     frame = desk.press(keys)
     report = desk.app.report else continue
-    page = draft.text(desk.app.plant, report, "", Moment.epoch())
+    page = draft.pages(desk.app.plant, draft.Batch([report]), "", Moment.epoch())
     if desk.app.printing is :asking(_) {
-      expect page is not none
+      expect not page.is_empty()
       frame = desk.press(escape)
     }
 
@@ -113,19 +113,19 @@ fn expect_agreement(plant: Plant, presses: [Text]) {
     if is_switch { expect_same_row(before, frame) }
     expect rows_of(frame).filter(row => row.starts_with("Today's")) == switched_lines(switched)
     expect frame.text().lines()[0].contains(title)
-    expect (page is none) == frame.text().contains("NO BOUNDARY")
-    expect ticked(page else "")
+    expect page.is_empty() == frame.text().contains("NO BOUNDARY")
+    expect ticked(page)
       == ["TODAY", "CLOSE", "DRAIN"].map(label => listed(frame, label)).join(" ").trim()
-    expect_warnings(plant, frame, page else "")
-    if page is some(printed) {
+    expect_warnings(plant, frame, page)
+    if not page.is_empty() {
       positions = rows.filter(row => row.starts_with("TODAY "))
       expect listed(frame, "TODAY") == tags_of(plant, switched.keys().sorted())
-      expect rows_in_draft(printed) == positions + rows[..rows.size - positions.size]
-      expect printed.contains("To isolate:  {title}\n")
+      expect rows_in_draft(page) == positions + rows[..rows.size - positions.size]
+      expect page.contains("To isolate:  {title}\n")
       expect rows_of(frame)[0] == verdict_for(rows)
 
       has_no_drain = listed(frame, "DRAIN").is_empty()
-      expect printed.contains(no_drain_warning) == has_no_drain
+      expect page.contains(no_drain_warning) == has_no_drain
       expect frame.text().contains(no_drain_warning) == has_no_drain
     }
   }

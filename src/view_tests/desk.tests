@@ -39,9 +39,7 @@ pub fn Desk.resize(edit self, size: (Int, Int)) -> tui.Frame {
 pub fn Desk.report(self) -> Frozen<Report> { @app.report else panic("an item is open") }
 
 // The open item's draft, as it would be printed alone.
-pub fn Desk.draft(self) -> Text {
-  draft.text(@app.plant, @report(), "", Moment.epoch()) else panic("it has a boundary")
-}
+pub fn Desk.draft(self) -> Text { draft.text(@app.plant, @report(), "", Moment.epoch()) }
 
 // The tags of the items whose drafts are kept.
 pub fn Desk.kept(self) -> Text { tags_of(@app.plant, @app.kept) }

@@ -85,7 +85,7 @@ test "the question names a kept item that has lost its boundary, until the mark 
 fn Desk.expect_batch(edit self, kept: [Id], open: Id) {
   plant = copy @app.plant
   question = question_on(@press(ctrl_p))
-  printed = draft.pages(plant, @app.reports_to_print(), "", Moment.epoch())
+  printed = draft.pages(plant, @app.batch(), "", Moment.epoch())
   _ = @press(escape)
 
   var pages = List<Text>(), left_out = List<Text>()
