@@ -186,8 +186,8 @@ pub fn App.switch_selection(edit self) {
     if @report is some(report) and report.rows.find(row) is some(at) { @cursor = Cursor(at) }
   }
 
-  is_closed = item.is_closed != @switched.has(id)
-  @notice = "{item.tag} now counts as {if is_closed { "closed" } else { "open" }}."
+  position = if item.counts_as_closed(@switched.has(id)) { "closed" } else { "open" }
+  @notice = "{item.tag} now counts as {position}."
 }
 
 pub fn App.keep_or_take_back(edit self) {

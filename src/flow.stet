@@ -13,26 +13,26 @@ pub data Losses {
   dead_headed: List<Id>,
 }
 
-// `closed` has the valves that are closed today, before the job begins.
-pub fn losses(plant: Plant, closed: [Id], section: Section) -> Losses {
+// `closed_today` has the valves that are closed before the job begins.
+pub fn losses(plant: Plant, closed_today: [Id], section: Section) -> Losses {
   claim every id in 0..plant.items.size {
-    result.unsupplied.has(id) == loses_supply(plant, closed, section, id)
+    result.unsupplied.has(id) == loses_supply(plant, closed_today, section, id)
   }
 
   claim every id in 0..plant.items.size {
-    if loses_way_out(plant, closed, section, id) { result.dead_headed.has(id) }
+    if loses_way_out(plant, closed_today, section, id) { result.dead_headed.has(id) }
   }
 
   claim every id in result.unsupplied { id < plant.items.size }
-  claim every id in result.dead_headed { stays_supplied(plant, closed, section, id) }
+  claim every id in result.dead_headed { stays_supplied(plant, closed_today, section, id) }
 
-  is_fed_now = fed(plant, closed)
-  is_fed_after = fed(plant, closed + section.boundary)
+  is_fed_now = fed(plant, closed_today)
+  is_fed_after = fed(plant, closed_today + section.boundary)
 
   // Any one of these three leaves an item with no way out.
-  is_blocked = blocked(plant, closed, section.boundary)
-  is_new_dead_end = new_dead_ends(plant, closed, section.boundary)
-  is_stopped = stopped(plant, closed, section.boundary, is_fed_now, is_fed_after)
+  is_blocked = blocked(plant, closed_today, section.boundary)
+  is_new_dead_end = new_dead_ends(plant, closed_today, section.boundary)
+  is_stopped = stopped(plant, closed_today, section.boundary, is_fed_now, is_fed_after)
 
   inside = Set.of(section.inside)
   others = plant.ids().filter(id => not plant.items[id].kind.is_fitting and not inside.has(id))
@@ -67,25 +67,26 @@ fn destinations(plant: Plant) -> List<Id> {
 }
 
 // The first reason: the item feeds the boundary, and its arrows would then lead to no destination.
-fn blocked(plant: Plant, closed: [Id], boundary: [Id]) -> List<Bool> {
+fn blocked(plant: Plant, closed_today: [Id], boundary: [Id]) -> List<Bool> {
   claim result.size == plant.items.size
   claim every id in 0..plant.items.size {
-    if has_way_out(plant, closed, id) and not has_way_out(plant, closed + boundary, id) {
+    if has_way_out(plant, closed_today, id)
+        and not has_way_out(plant, closed_today + boundary, id) {
       result[id]
     }
   }
 
-  leads_to_boundary = reach(plant, closed, :upstream, boundary)
-  has_way_out_after = reach(plant, closed + boundary, :upstream, destinations(plant))
+  leads_to_boundary = reach(plant, closed_today, :upstream, boundary)
+  has_way_out_after = reach(plant, closed_today + boundary, :upstream, destinations(plant))
 
   prove every id in 0..plant.items.size {
-    has_way_out_after[id] == has_way_out(plant, closed + boundary, id)
+    has_way_out_after[id] == has_way_out(plant, closed_today + boundary, id)
   }
 
   prove every id in 0..plant.items.size {
-    if has_way_out(plant, closed, id) and not has_way_out_after[id] { leads_to_boundary[id] }
+    if has_way_out(plant, closed_today, id) and not has_way_out_after[id] { leads_to_boundary[id] }
   } by {
-    a_lost_way_out_met_a_shut_valve(plant, closed, boundary, id)
+    a_lost_way_out_met_a_shut_valve(plant, closed_today, boundary, id)
   }
 
   List.filled_by(plant.items.size, id => leads_to_boundary[id] and not has_way_out_after[id])
@@ -93,9 +94,9 @@ fn blocked(plant: Plant, closed: [Id], boundary: [Id]) -> List<Bool> {
 
 // The second reason: the item would be left in a dead end. The first misses this along two-way
 // pipes, where the way in passes for a way out.
-fn new_dead_ends(plant: Plant, closed: [Id], boundary: [Id]) -> List<Bool> {
-  is_through_now = through_routes(plant, closed)
-  is_through_after = through_routes(plant, closed + boundary)
+fn new_dead_ends(plant: Plant, closed_today: [Id], boundary: [Id]) -> List<Bool> {
+  is_through_now = through_routes(plant, closed_today)
+  is_through_after = through_routes(plant, closed_today + boundary)
   List.filled_by(plant.items.size, id => is_through_now[id] and not is_through_after[id])
 }
 
@@ -103,7 +104,7 @@ fn new_dead_ends(plant: Plant, closed: [Id], boundary: [Id]) -> List<Bool> {
 // the arrows stop it.
 fn stopped(
   plant: Plant,
-  closed: [Id],
+  closed_today: [Id],
   boundary: [Id],
   is_fed_now: [Bool],
   is_fed_after: [Bool],
@@ -112,8 +113,8 @@ fn stopped(
 
   // Until the boundary is closed, whatever gets to it counts as flow, even if it only fills a
   // vessel.
-  can_pass_now = can_pass(plant, is_fed_now, closed, exits + boundary)
-  can_pass_after = can_pass(plant, is_fed_after, closed + boundary, exits)
+  can_pass_now = can_pass(plant, is_fed_now, closed_today, exits + boundary)
+  can_pass_after = can_pass(plant, is_fed_after, closed_today + boundary, exits)
   List.filled_by(plant.items.size, id => can_pass_now[id] and not can_pass_after[id])
 }
 
@@ -173,7 +174,8 @@ fn pipe_node(plant: Plant, index: Size) -> Size { plant.items.size + index }
 fn root_node(plant: Plant) -> Size { plant.items.size + plant.pipes.size }
 
 // The rules below are written from the brief, and share no helper with the code above. Each is
-// about the plant with just the valves in `shut` closed, or with those in `closed` before the job.
+// about the plant with just the valves in `shut` closed, or with those in `closed_today` before the
+// job.
 
 pub spec fn is_supplied(plant: Plant, shut: [Id], id: Id) -> Bool {
   any source in 0..plant.items.size {
@@ -195,21 +197,21 @@ spec fn is_served_outside(plant: Plant, section: Section, id: Id) -> Bool {
     and not section.inside.has(id)
 }
 
-pub spec fn loses_supply(plant: Plant, closed: [Id], section: Section, id: Id) -> Bool {
+pub spec fn loses_supply(plant: Plant, closed_today: [Id], section: Section, id: Id) -> Bool {
   is_served_outside(plant, section, id)
-    and is_supplied(plant, closed, id)
-    and not is_supplied(plant, closed + section.boundary, id)
+    and is_supplied(plant, closed_today, id)
+    and not is_supplied(plant, closed_today + section.boundary, id)
 }
 
-pub spec fn stays_supplied(plant: Plant, closed: [Id], section: Section, id: Id) -> Bool {
-  is_served_outside(plant, section, id) and is_supplied(plant, closed + section.boundary, id)
+pub spec fn stays_supplied(plant: Plant, closed_today: [Id], section: Section, id: Id) -> Bool {
+  is_served_outside(plant, section, id) and is_supplied(plant, closed_today + section.boundary, id)
 }
 
 // This is the harm of leaving a pump running against closed valves.
-pub spec fn loses_way_out(plant: Plant, closed: [Id], section: Section, id: Id) -> Bool {
-  stays_supplied(plant, closed, section, id)
-    and has_way_out(plant, closed, id)
-    and not has_way_out(plant, closed + section.boundary, id)
+pub spec fn loses_way_out(plant: Plant, closed_today: [Id], section: Section, id: Id) -> Bool {
+  stays_supplied(plant, closed_today, section, id)
+    and has_way_out(plant, closed_today, id)
+    and not has_way_out(plant, closed_today + section.boundary, id)
 }
 
 proof fn a_lost_way_out_met_a_shut_valve(plant: Plant, shut: [Id], more: [Id], id: Id) {

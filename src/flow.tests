@@ -8,7 +8,8 @@ import ./samples {
 
 // Returns the tags of what loses its supply, and of what's dead-headed.
 fn lost_for(plant: Plant, target: Str, switched: [Str] = []) -> (Text, Text) {
-  lost = losses(plant, plant.closed_valves(ids_of(plant, switched)), section_for(plant, target))
+  lost =
+    losses(plant, plant.valves_closed_today(ids_of(plant, switched)), section_for(plant, target))
   (tags_of(plant, lost.unsupplied), tags_of(plant, lost.dead_headed))
 }
 
@@ -327,7 +328,7 @@ fn random_mixed_plant(edit rng: random.Rng) -> Plant {
 test "whatever flow could pass through before, and couldn't after, is listed" (seed: u64) {
   var rng = random.new(seed)
   plant = random_mixed_plant(edit rng)
-  now = plant.ids().filter(id => plant.items[id].is_closed)
+  now = plant.ids().filter(id => plant.items[id].is_normally_closed)
   for target in plant.ids() {
     :enclosed(section) = isolation.isolate(plant, Job { target }) else continue
     lost = losses(plant, now, section)
@@ -370,12 +371,12 @@ test "the losses match a plain model from any positions of the valves" (seed: u6
 }
 
 fn expect_model_losses(plant: Plant, marked_leaks: Set<Id>, switched: Set<Id> = Set()) {
-  recorded = Set.of(plant.ids().filter(id => plant.items[id].is_closed))
+  recorded = Set.of(plant.ids().filter(id => plant.items[id].is_normally_closed))
   now = recorded.difference(switched).union(switched.difference(recorded)).keys()
   for target in plant.ids() {
     :enclosed(section) = isolation.isolate(plant, Job { target, marked_leaks }) else continue
     after = now + section.boundary
-    lost = losses(plant, plant.closed_valves(switched), section)
+    lost = losses(plant, plant.valves_closed_today(switched), section)
     stopped = model_moving(plant, now, section.boundary).difference(model_moving(plant, after, []))
     for id, item in plant.items {
       is_unsupplied = lost.unsupplied.has(id)

@@ -13,26 +13,26 @@ const max_valves = 4
 // For each item that has an offer, the valves to open, in the order of flow.
 pub type Offers = Map<Id, List<Id>>
 
-// `closed` has the valves that are closed today, and `unsupplied` the items to find offers for.
-pub fn find(plant: Plant, closed: [Id], section: Section, unsupplied: [Id]) -> Offers {
+// `unsupplied` has the items to find offers for.
+pub fn find(plant: Plant, closed_today: [Id], section: Section, unsupplied: [Id]) -> Offers {
   claim every id, valves in result {
-    unsupplied.has(id) and is_sound_offer(plant, closed, section, valves, id)
+    unsupplied.has(id) and is_sound_offer(plant, closed_today, section, valves, id)
   }
 
   // A valve that's been switched to closed may be holding another job's isolation, and nobody can
   // open a one-way valve.
   var can_open = List.filled(plant.items.size, false)
-  for valve in closed {
-    can_open[valve] = plant.items[valve].kind is :valve and plant.items[valve].is_closed
+  for valve in closed_today {
+    can_open[valve] = plant.items[valve].kind is :valve and plant.items[valve].is_normally_closed
   }
 
   for id in section.boundary + section.inside { can_open[id] = false }
 
   prove every id in 0..can_open.size {
-    if can_open[id] { may_be_offered(plant, closed, section, id) }
+    if can_open[id] { may_be_offered(plant, closed_today, section, id) }
   }
 
-  ways = ways_to_feed(plant, closed + section.boundary, can_open)
+  ways = ways_to_feed(plant, closed_today + section.boundary, can_open)
   var offers = Offers()
   for id in unsupplied {
     if ways[id] is some(valves) { offers[id] = valves }
@@ -89,22 +89,22 @@ fn ways_to_feed(plant: Plant, shut: [Id], can_open: [Bool]) -> List<List<Id>?> {
 // Opening just these valves keeps the item supplied, with the boundary closed.
 pub spec fn is_sound_offer(
   plant: Plant,
-  closed: [Id],
+  closed_today: [Id],
   section: Section,
   valves: [Id],
   id: Id,
 ) -> Bool {
   valves.size <= 4
-    and (every valve in valves { may_be_offered(plant, closed, section, valve) })
-    and is_supplied(plant, without(closed + section.boundary, valves), id)
+    and (every valve in valves { may_be_offered(plant, closed_today, section, valve) })
+    and is_supplied(plant, without(closed_today + section.boundary, valves), id)
 }
 
 // It's an isolating valve that's normally closed, and still closed, so it wasn't switched.
-spec fn may_be_offered(plant: Plant, closed: [Id], section: Section, valve: Id) -> Bool {
+spec fn may_be_offered(plant: Plant, closed_today: [Id], section: Section, valve: Id) -> Bool {
   valve < plant.items.size
     and plant.items[valve].kind is :valve
-    and plant.items[valve].is_closed
-    and closed.has(valve)
+    and plant.items[valve].is_normally_closed
+    and closed_today.has(valve)
     and not section.boundary.has(valve)
     and not section.inside.has(valve)
 }

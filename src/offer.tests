@@ -7,8 +7,8 @@ import ./samples { feed_unit, ids_of, pick, section_for, spare_pump_file, tags_o
 // Returns each item that has an offer, with its valves.
 fn offers_for(plant: Plant, target: Str, switched: [Str] = []) -> List<Text> {
   section = section_for(plant, target)
-  closed = plant.closed_valves(ids_of(plant, switched))
-  offers = find(plant, closed, section, flow.losses(plant, closed, section).unsupplied)
+  closed_today = plant.valves_closed_today(ids_of(plant, switched))
+  offers = find(plant, closed_today, section, flow.losses(plant, closed_today, section).unsupplied)
   offers.map((id, valves) => "{plant.items[id].tag}: {tags_of(plant, valves)}")
 }
 
@@ -60,7 +60,7 @@ fn random_tied_plant(edit rng: random.Rng) -> Plant {
       pipes.push(Pipe { from: here, to: items.size, is_two_way })
       here = items.size
       kind: Kind = if not is_two_way and rng.below(8) == 0 { :one_way } else { :valve }
-      items.push(Item { tag: "", kind, is_closed: rng.below(4) > 0 })
+      items.push(Item { tag: "", kind, is_normally_closed: rng.below(4) > 0 })
     }
 
     pipes.push(Pipe { from: here, to: pick(edit rng, hubs), is_two_way })
@@ -73,16 +73,22 @@ fn random_tied_plant(edit rng: random.Rng) -> Plant {
 
 // The model: the valves to open along each route that begins with `route`, follows the arrows
 // through nothing that's `barred`, and ends at the item.
-fn model_ways(plant: Plant, route: [Id], end: Id, closed: [Id], barred: [Id]) -> List<List<Id>> {
+fn model_ways(
+  plant: Plant,
+  route: [Id],
+  end: Id,
+  closed_today: [Id],
+  barred: [Id],
+) -> List<List<Id>> {
   here = route[route.size - 1]
-  if here == end { return [route.filter(id => closed.has(id))] }
+  if here == end { return [route.filter(id => closed_today.has(id))] }
 
   var ways = List<List<Id>>()
   for pipe in plant.pipes {
     next = if pipe.from == here { pipe.to } else { pipe.from }
     can_enter = pipe.from == here or (pipe.is_two_way and pipe.to == here)
     if can_enter and not route.has(next) and not barred.has(next) {
-      ways.append(model_ways(plant, route + [next], end, closed, barred))
+      ways.append(model_ways(plant, route + [next], end, closed_today, barred))
     }
   }
 
@@ -97,19 +103,19 @@ test "an offer is one of the best routes, and there's one just if that takes fou
   valves = plant.ids().filter(id => plant.items[id].kind is :valve)
   switched = Set.of(valves.filter(_ => rng.below(10) == 0))
   marked_leaks = Set.of(valves.filter(_ => rng.below(10) == 0))
-  closed = plant.closed_valves(switched)
+  closed_today = plant.valves_closed_today(switched)
   for target in plant.ids() {
     :enclosed(section) = isolation.isolate(plant, Job { target, marked_leaks }) else continue
-    unsupplied = flow.losses(plant, closed, section).unsupplied
-    offers = find(plant, closed, section, unsupplied)
-    barred =
-      section.boundary + closed.filter(id => switched.has(id) or plant.items[id].kind is :one_way)
+    unsupplied = flow.losses(plant, closed_today, section).unsupplied
+    offers = find(plant, closed_today, section, unsupplied)
+    barred = section.boundary
+      + closed_today.filter(id => switched.has(id) or plant.items[id].kind is :one_way)
     for id in unsupplied {
-      ways = [0, 1].flat_map(source => model_ways(plant, [source], id, closed, barred))
+      ways = [0, 1].flat_map(source => model_ways(plant, [source], id, closed_today, barred))
       fewest = ways.map(way => way.size).min()
       if offers.get(id) is some(offer) {
         expect ways.has(offer) and offer.size == fewest and offer.size <= 4
-        opened = plant.closed_valves(switched.union(Set.of(offer)))
+        opened = plant.valves_closed_today(switched.union(Set.of(offer)))
         expect not flow.losses(plant, opened, section).unsupplied.has(id)
       } else {
         expect ways.all(way => way.size > 4)

@@ -25,7 +25,7 @@ pub data Item {
   kind: Kind,
   description: Text = "",
   // Whether it's a valve that's kept closed in normal running, as a bypass or a relief valve is.
-  is_closed: Bool = false,
+  is_normally_closed: Bool = false,
   is_leaking: Bool = false,
 }
 
@@ -33,9 +33,12 @@ pub fn Item.title(self) -> Text {
   if @description.is_empty() { @tag } else { "{@tag} ({@description})" }
 }
 
+// Today's position. An item is switched while it's out of its recorded one.
+pub fn Item.counts_as_closed(self, is_switched: Bool) -> Bool { @is_normally_closed != is_switched }
+
 // What to say of a valve's position. That's nothing if it's open, as recorded.
 pub fn Item.position_facts(self, is_switched: Bool) -> List<Text> {
-  match (@is_closed, is_switched) {
+  match (@is_normally_closed, is_switched) {
     (false, false) => []
     (false, true) => ["closed today"]
     (true, false) => ["normally closed"]
@@ -94,15 +97,19 @@ pub fn Plant.connect(edit self, pipe: Pipe) {
 pub fn Plant.ids(self) -> List<Id> { List.filled_by(@items.size, id => id) }
 
 // The valves that are closed, if those in `switched` are out of their recorded positions.
-pub fn Plant.closed_valves(self, switched: Set<Id>) -> List<Id> {
+pub fn Plant.valves_closed_today(self, switched: Set<Id>) -> List<Id> {
   claim every id: Id { result.has(id) == is_closed_today(self, switched, id) }
 
-  @ids().filter(id => @items[id].is_closed != switched.has(id))
+  @ids().filter(id => @items[id].counts_as_closed(switched.has(id)))
 }
 
 pub spec fn is_closed_today(plant: Plant, switched: Set<Id>, id: Id) -> Bool {
   id < plant.items.size
-    and if switched.has(id) { not plant.items[id].is_closed } else { plant.items[id].is_closed }
+    and if switched.has(id) {
+      not plant.items[id].is_normally_closed
+    } else {
+      plant.items[id].is_normally_closed
+    }
 }
 
 // Has an edge for each way that a pipe flows, whatever valves are closed.

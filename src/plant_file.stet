@@ -163,7 +163,7 @@ fn parse_item(kind: Kind, text: Str) -> Item {
   (states, quoted) = rest.cut('"')
   for state in states.words() {
     match state {
-      "closed" if kind is :valve | :one_way => item.is_closed = true
+      "closed" if kind is :valve | :one_way => item.is_normally_closed = true
       "leaking" if kind is :valve => item.is_leaking = true
       "closed" | "leaking" => fail BadLine { message: "only a valve can be recorded as {state}" }
       else => fail BadLine {
@@ -258,7 +258,7 @@ spec fn is_as_written(item: Item, after_kind: Str) -> Bool {
   states = rest.bytes.cut('"').0.word_list()
   item.tag == tag
     and item.is_leaking == states.has("leaking")
-    and item.is_closed == states.has("closed")
+    and item.is_normally_closed == states.has("closed")
 }
 
 spec fn is_recorded(plant: Plant, statement: Statement) -> Bool {

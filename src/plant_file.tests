@@ -27,7 +27,7 @@ test "items and pipes are read" {
       tag: "V-1",
       kind: :valve,
       description: `2" suction, #1`,
-      is_closed: true,
+      is_normally_closed: true,
       is_leaking: true,
     },
     Item { tag: "P-1", kind: :equipment },
@@ -177,7 +177,7 @@ fn statements_for(edit rng: random.Rng, plant: Plant) -> List<List<Text>> {
   var lines: List<List<Text>> = [[], ["#", "valve", "GONE", "leaking"], ["#pipe", "A", "->", "B"]]
   for item in plant.items {
     var states = List<Text>()
-    if item.is_closed { states.push("closed") }
+    if item.is_normally_closed { states.push("closed") }
     if item.is_leaking { states.push("leaking") }
     rng.shuffle(edit states)
 
@@ -273,7 +273,7 @@ fn expect_nothing_skipped(file: Str, plant: Plant) {
     item = plant.items[declared]
     expect word_for(item.kind) == words[0] and item.tag == words[1]
     expect item.is_leaking == words[2..].has("leaking")
-    expect item.is_closed == words[2..].has("closed")
+    expect item.is_normally_closed == words[2..].has("closed")
     declared += 1
   }
 

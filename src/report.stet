@@ -24,8 +24,7 @@ pub type Report {
   // The valves that are out of their recorded positions. They're no part of the job, since they
   // mustn't have any say in its boundary.
   pub readonly switched: Set<Id>,
-  // Every valve that's closed today.
-  closed: List<Id>,
+  closed_today: List<Id>,
   pub readonly outcome: Outcome,
   pub readonly rows: List<Row>,
   offers: Offers,
@@ -43,21 +42,21 @@ pub fn Report.new(plant: Plant, job: Job, switched: Set<Id> = Set()) -> Report {
   claim identical(result.outcome, isolation.isolate(plant, job))
   claim result.warned_valves == result.rows.count(row => needs_warning(plant, row))
 
-  closed = plant.closed_valves(switched)
+  closed_today = plant.valves_closed_today(switched)
   outcome = isolation.isolate(plant, job)
   var offers = Offers()
   rows = match outcome {
     :enclosed(section) => {
-      listed = section_rows(plant, job, closed, section)
+      listed = section_rows(plant, job, closed_today, section)
       unsupplied = listed.filter(row => row.role is :unsupplied).map(row => row.item)
-      offers = offer.find(plant, closed, section, unsupplied)
+      offers = offer.find(plant, closed_today, section, unsupplied)
       listed + position_rows(offers, switched)
     }
     :open(path) => rows_of(:open_path, path)
   }
 
   warned_valves = rows.count(row => is_warned_of(plant, row))
-  Report { job, switched, closed, outcome, rows, offers, warned_valves }
+  Report { job, switched, closed_today, outcome, rows, offers, warned_valves }
 }
 
 // A description can't settle whether a valve leaks today, so the valve still counts as sound.
@@ -65,8 +64,8 @@ fn is_warned_of(plant: Plant, row: Row) -> Bool {
   row.role is :boundary and plant.items[row.item].description.lower_ascii().contains("leak")
 }
 
-fn section_rows(plant: Plant, job: Job, closed: [Id], section: Section) -> List<Row> {
-  claim lists_section(plant, job, closed, section, result)
+fn section_rows(plant: Plant, job: Job, closed_today: [Id], section: Section) -> List<Row> {
+  claim lists_section(plant, job, closed_today, section, result)
   claim every row in result { row.role is not :could_open | :today }
 
   drains = section.inside.filter(id => plant.items[id].kind is :drain)
@@ -77,7 +76,7 @@ fn section_rows(plant: Plant, job: Job, closed: [Id], section: Section) -> List<
       and not job.is_leaking(plant, id)
   })
 
-  lost = flow.losses(plant, closed, section)
+  lost = flow.losses(plant, closed_today, section)
 
   rows = rows_of(:boundary, section.boundary)
     + rows_of(:leak, leaks)
@@ -176,12 +175,14 @@ pub fn Report.note(self, plant: Plant, row: Row) -> Text {
 pub spec fn Report.is_true_of(self, plant: Plant) -> Bool {
   match @outcome {
     :enclosed(section) => isolation.encloses(plant, @job, section)
-      and (every id: Id { @closed.has(id) == is_closed_today(plant, @switched, id) })
-      and lists_section(plant, @job, @closed, section, @rows)
+      and (every id: Id {
+        @closed_today.has(id) == is_closed_today(plant, @switched, id)
+      })
+      and lists_section(plant, @job, @closed_today, section, @rows)
       and lists_positions(@offers, @switched, @rows)
       and every id, valves in @offers {
-        flow.loses_supply(plant, @closed, section, id)
-          and offer.is_sound_offer(plant, @closed, section, valves, id)
+        flow.loses_supply(plant, @closed_today, section, id)
+          and offer.is_sound_offer(plant, @closed_today, section, valves, id)
       }
     :open(path) => isolation.is_open_path(plant, @job, path) and lists_path(path, @rows)
   }
@@ -196,13 +197,20 @@ spec fn lists_path(path: [Id], rows: [Row]) -> Bool {
 // Every row that's due is there. The only others are for positions, which have their own rule, and
 // for more items that stay fed but have no way out. Which of those `flow.losses` adds, for any of
 // its three reasons, is only tested.
-spec fn lists_section(plant: Plant, job: Job, closed: [Id], section: Section, rows: [Row]) -> Bool {
+spec fn lists_section(
+  plant: Plant,
+  job: Job,
+  closed_today: [Id],
+  section: Section,
+  rows: [Row],
+) -> Bool {
   (every row: Row {
-    if is_due(plant, job, closed, section, row) { rows.has(row) }
+    if is_due(plant, job, closed_today, section, row) { rows.has(row) }
   })
     and every row in rows {
-      is_due(plant, job, closed, section, row)
-        or (row.role is :dead_headed and flow.stays_supplied(plant, closed, section, row.item))
+      is_due(plant, job, closed_today, section, row)
+        or (row.role is :dead_headed
+          and flow.stays_supplied(plant, closed_today, section, row.item))
         or row.role is :could_open | :today
     }
 }
@@ -213,7 +221,7 @@ spec fn lists_positions(offers: Offers, switched: Set<Id>, rows: [Row]) -> Bool 
   }
 }
 
-spec fn is_due(plant: Plant, job: Job, closed: [Id], section: Section, row: Row) -> Bool {
+spec fn is_due(plant: Plant, job: Job, closed_today: [Id], section: Section, row: Row) -> Bool {
   id = row.item
   is_inside = id < plant.items.size and section.inside.has(id)
   match row.role {
@@ -224,8 +232,8 @@ spec fn is_due(plant: Plant, job: Job, closed: [Id], section: Section, row: Row)
       and id != job.target
       and plant.items[id].kind is not :drain | :junction
       and not is_known_to_leak(plant, job, id)
-    :unsupplied => flow.loses_supply(plant, closed, section, id)
-    :dead_headed => flow.loses_way_out(plant, closed, section, id)
+    :unsupplied => flow.loses_supply(plant, closed_today, section, id)
+    :dead_headed => flow.loses_way_out(plant, closed_today, section, id)
     :could_open | :today | :open_path => false
   }
 }

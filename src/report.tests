@@ -4,7 +4,9 @@ import ./samples { random_valid_plant, random_valves }
 // The plant as it would be if its file recorded today's positions.
 fn as_recorded(plant: Plant, switched: Set<Id>) -> Plant {
   var items = copy plant.items
-  for valve in switched { items[valve].is_closed = not items[valve].is_closed }
+  for valve in switched {
+    items[valve].is_normally_closed = not items[valve].is_normally_closed
+  }
 
   var recorded = Plant.new(items)
   for pipe in plant.pipes { recorded.connect(pipe) }

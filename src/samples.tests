@@ -86,9 +86,10 @@ pub fn random_plant(edit rng: random.Rng) -> Plant {
   var items = List<Item>()
   for id in 0..2 + rng.below(12) {
     kind = kinds[rng.below(kinds.size)]
-    is_closed = (kind is :valve and rng.below(4) == 0) or (kind is :one_way and rng.below(2) == 0)
+    is_normally_closed =
+      (kind is :valve and rng.below(4) == 0) or (kind is :one_way and rng.below(2) == 0)
     is_leaking = kind is :valve and rng.below(5) == 0
-    items.push(Item { tag: "T{id}", kind, is_closed, is_leaking })
+    items.push(Item { tag: "T{id}", kind, is_normally_closed, is_leaking })
   }
 
   var plant = Plant.new(items)
@@ -156,9 +157,10 @@ fn Sketch.add(edit self, edit rng: random.Rng, kind: Kind) -> Id {
   id = @items.size
   tag = "{pick(edit rng, tag_prefixes)}{id}"
   description = pick(edit rng, descriptions)
-  is_closed = (kind is :valve and rng.below(5) == 0) or (kind is :one_way and rng.below(2) == 0)
+  is_normally_closed =
+    (kind is :valve and rng.below(5) == 0) or (kind is :one_way and rng.below(2) == 0)
   is_leaking = kind is :valve and rng.below(5) == 0
-  @items.push(Item { tag, kind, description, is_closed, is_leaking })
+  @items.push(Item { tag, kind, description, is_normally_closed, is_leaking })
   id
 }
 
