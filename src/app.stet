@@ -49,16 +49,16 @@ pub type App {
       and identical(shown.outcome, isolation.isolate(@plant, shown.job))
   }
   // A mark is never lost, unless the operator takes it off.
-  claim every method except [unmark_selection, set_mark] {
+  claim every method except [unmark_selection, apply] {
     every valve in old @marked_leaks { @marked_leaks.has(valve) }
   }
   // Nor is one made, except by opening a row.
-  claim every method except [open_selection, set_mark] {
+  claim every method except [open_selection, apply] {
     every valve in @marked_leaks { (old @marked_leaks).has(valve) }
   }
   // Only isolating valves are switched, and nothing else that the operator does changes a position.
   claim every id in @switched { id < @plant.items.size and @plant.items[id].kind is :valve }
-  claim every method except [switch_selection] { identical(@switched, old @switched) }
+  claim every method except [switch_selection, apply] { identical(@switched, old @switched) }
   // No draft is kept twice, and nothing else that the operator does keeps one or takes one back.
   claim every id in @kept {
     id < @plant.items.size and @kept.count(each => each == id) == 1
@@ -113,7 +113,7 @@ pub fn App.open_selection(edit self) {
   target = @report?.job.target else return
   match @opening() {
     some(:mark_leak(valve)) => {
-      @set_mark(target, valve, true)
+      @apply(:mark(valve))
       @notice = "{@plant.items[valve].tag} is marked as leaking, so it no longer counts."
     }
     some(:show(id)) => {
@@ -139,17 +139,9 @@ pub fn App.unmark_selection(edit self) {
     @marked_leaks.has(valve) or (old self).selection()?.item == valve
   }
 
-  target = @report?.job.target else return
   valve = @selected_mark() else return
-  @set_mark(target, valve, false)
+  @apply(:unmark(valve))
   @notice = "{@plant.items[valve].tag} is no longer marked as leaking."
-}
-
-fn App.set_mark(edit self, target: Id, valve: Id, is_marked: Bool) {
-  @report = none  // It's about to be out of date.
-  if is_marked { @marked_leaks.add(valve) } else { _ = @marked_leaks.swap_remove(valve) }
-  @show(target)
-  @select(valve)
 }
 
 // The item that's selected, in the search or on an item's screen.
@@ -177,17 +169,42 @@ pub fn App.switch_selection(edit self) {
     return
   }
 
-  (shown, selection) = (@report?.job.target, @selection())
-  @report = none  // It's about to be out of date.
-  if not @switched.swap_remove(id) { @switched.add(id) }
-  if shown is some(target) and selection is some(row) {
-    @show(target)
-    @select(id)
-    if @report is some(report) and report.rows.find(row) is some(at) { @cursor = Cursor(at) }
-  }
-
+  @apply(:switch(id))
   position = if item.counts_as_closed(@switched.has(id)) { "closed" } else { "open" }
   @notice = "{item.tag} now counts as {position}."
+}
+
+type Change = mark(Id) | unmark(Id) | switch(Id)
+
+// Every mark and position is changed here. An item that's open gets a new report, with the same row
+// selected if it's still there, or else the first row for the same valve.
+fn App.apply(edit self, change: Change) {
+  proved require if change is :switch(id) {
+    id < @plant.items.size and @plant.items[id].kind is :valve
+  }
+
+  // Positions and leak marks never change each other.
+  claim if change is :switch(_) {
+    identical(@marked_leaks, old @marked_leaks)
+  } else {
+    identical(@switched, old @switched)
+  }
+
+  (shown, selection) = (@report?.job.target, @selection())
+  @report = none  // It's about to be out of date.
+  match change {
+    :mark(valve) => @marked_leaks.add(valve)
+    :unmark(valve) => _ = @marked_leaks.swap_remove(valve)
+    :switch(valve) => if not @switched.swap_remove(valve) { @switched.add(valve) }
+  }
+
+  @show(shown else return)
+  row = selection else return
+  if @report is some(report) and report.rows.find(row) is some(at) {
+    @cursor = Cursor(at)
+  } else {
+    @select(row.item)
+  }
 }
 
 pub fn App.keep_or_take_back(edit self) {
