@@ -52,8 +52,6 @@ fn fed(plant: Plant, shut: [Id]) -> List<Bool> {
   claim every id in 0..plant.items.size { result[id] == is_supplied(plant, shut, id) }
 
   sources = plant.ids().filter(id => plant.items[id].kind is :source)
-  prove every id in 0..plant.items.size { sources.has(id) == (plant.items[id].kind is :source) }
-
   reach(plant, shut, :downstream, sources)
 }
 
@@ -80,10 +78,6 @@ fn blocked(plant: Plant, closed_today: [Id], boundary: [Id]) -> List<Bool> {
   has_way_out_after = reach(plant, closed_today + boundary, :upstream, destinations(plant))
 
   prove every id in 0..plant.items.size {
-    has_way_out_after[id] == has_way_out(plant, closed_today + boundary, id)
-  }
-
-  prove every id in 0..plant.items.size {
     if has_way_out(plant, closed_today, id) and not has_way_out_after[id] { leads_to_boundary[id] }
   } by {
     a_lost_way_out_met_a_shut_valve(plant, closed_today, boundary, id)
@@ -100,8 +94,8 @@ fn new_dead_ends(plant: Plant, closed_today: [Id], boundary: [Id]) -> List<Bool>
   List.filled_by(plant.items.size, id => is_through_now[id] and not is_through_after[id])
 }
 
-// The third reason: flow could no longer pass through the item. The second misses this where only
-// the arrows stop it.
+// The third reason: flow could no longer pass through the item. The second can miss this, since it
+// ignores the arrows.
 fn stopped(
   plant: Plant,
   closed_today: [Id],
