@@ -50,7 +50,7 @@
 - Ctrl-K says whether it kept the draft or took it back. Declining to print leaves the kept drafts kept.
 - A kept item that has lost its boundary still counts in every summary's `2 drafts kept`, but not in the
   question's count. It can be taken back, and it prints in its old place if the mark is taken off.
-- Every page has the same time, which is when they were printed, in UTC.
+- Every page has the same time, which is the time of printing, in UTC.
 - A page's `Don't open` lines go by the order of the other pages, and then of their valves to close.
 
 ### The screen
@@ -62,8 +62,7 @@
   valve's first row, or else the top row.
 - In the search, what Ctrl-T said stays until the search changes or an item is opened.
 - On an item's screen, Page Down selects the last row in view and takes it to the top, and Page Up selects
-  the first and takes it to the bottom. With one row in view, or none, they move by a row. A row that's
-  taller than the list is shown only in part, by paging or by the arrows.
+  the first and takes it to the bottom. With one row in view, or none, they move by a row.
 - There's room for the selected row if its first line is in view, with the whole of its tag. The
   summary, the route, a notice and the help line all get their room first. The search never says that
   it's too small.
